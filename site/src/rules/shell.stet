@@ -1,0 +1,94 @@
+// The sealed part of a shell. Only this file can change a chamber, so its claims cover them all.
+import ./age { Month }
+import ./coil { Coil }
+import ./plan { Wall }
+import ./vector { Bulk }
+
+// The grams of sea water in a cubic millimeter, which is the lift that as much gas gives.
+pub const sea_water = 0.001025
+
+// The animal can drain half of a chamber in a month.
+const pump_rate = 0.5
+
+// A chamber's shape: the stretch of the tube that it takes up, and the wall that closes it.
+pub data Room { coil: Coil, from: F64, to: F64, space: Bulk, wall: Wall }
+
+// `gas` is the share of the room that has been drained.
+pub data Chamber { room: Room, gas: F64 = 0.0, crack: Crack? = none }
+pub data Crack { month: Month, depth: Int }
+
+pub fn Chamber.lift(self) -> Bulk { @room.space * (@gas * sea_water) }
+
+pub type Shell { pub readonly coil: Coil, pub readonly chambers: List<Chamber> }
+  claim every chamber in @chambers {
+    if chamber.crack is some(crack) { crack.depth > chamber.room.wall.safe_depth() }
+  }
+
+// Whether every chamber of the earlier shell is in the later one, in the very same shape.
+pub spec fn keeps_rooms(earlier: Shell, later: Shell) -> Bool {
+  earlier.coil == later.coil
+    and earlier.chambers.size <= later.chambers.size
+    and every index, chamber in earlier.chambers {
+      identical(later.chambers[index].room, chamber.room)
+    }
+}
+
+pub fn Shell.new(coil: Coil) -> Shell { Shell { coil, chambers: [] } }
+
+// Closes off the room behind the body. It starts out full of water.
+pub fn Shell.seal(edit self, wall: Wall) {
+  claim keeps_rooms(old self, self)
+  claim @chambers.size == old @chambers.size + 1
+  claim @chambers[@chambers.size - 1].room.wall == wall
+
+  from = @chambers.last()?.room.to else 0.0
+  to = @coil.rear_at(F64(wall.month))
+  @chambers.push(Chamber {
+    room: Room { coil: @coil, from, to, space: @coil.space(from, to), wall },
+  })
+}
+
+// A month's pumping. Cracked chambers fill with water. The sound ones are drained, oldest first,
+// until their lift carries `weight` grams, and what's left in them stays as ballast.
+pub fn Shell.pump(edit self, weight: F64) {
+  claim keeps_rooms(old self, self) and @chambers.size == old @chambers.size
+  claim every index, chamber in @chambers { chamber.crack == (old @chambers)[index].crack }
+
+  for edit chamber in @chambers {
+    if chamber.crack is not none { chamber.gas = 0.0 }
+  }
+
+  var needed = weight - @lift().amount
+  for edit chamber in @chambers {
+    if chamber.crack is not none or needed <= 0.0 { continue }
+    full_lift = chamber.room.space.amount * sea_water
+    drained = min(min(pump_rate, 1.0 - chamber.gas), needed / full_lift)
+    chamber.gas += drained
+    needed -= drained * full_lift
+  }
+}
+
+// Takes the shell to a depth, in meters.
+pub fn Shell.dive(edit self, month: Month, depth: Int) {
+  claim keeps_rooms(old self, self) and @chambers.size == old @chambers.size
+  claim every index, before in old @chambers {
+    if before.crack is none and depth > before.room.wall.safe_depth() {
+      @chambers[index].crack == Crack { month, depth }
+    } else {
+      @chambers[index].crack == before.crack
+    }
+  }
+
+  for edit chamber in @chambers {
+    if chamber.crack is none and depth > chamber.room.wall.safe_depth() {
+      chamber.crack = Crack { month, depth }
+    }
+  }
+}
+
+// The lift of all the gas, in grams.
+pub fn Shell.lift(self) -> Bulk {
+  var total = Bulk {}
+  for chamber in @chambers { total += chamber.lift() }
+  total
+}
