@@ -1,0 +1,95 @@
+// Plays a plan out, a month at a time, from the egg to full size.
+import ./age { Month, first_month, last_month }
+import ./balance { Balance, weigh }
+import ./plan { Plan }
+import ./sea { Sea, arm_reach, floor_drop }
+import ./shell { Shell, keeps_rooms }
+
+// The animal can swim against a little weight, but sinks if its gas carries under this percent.
+pub const least_lift = 95
+const meters_per_percent = 10
+
+pub data Snapshot { month: Month, shell: Shell, balance: Balance, depth: Int, food_bearing: Int }
+
+pub fn Snapshot.tilt(self) -> Int { @balance.tilt(F64(@month)).round().to_int_clamped(-180, 180) }
+
+// How many degrees above its food the head points.
+pub fn Snapshot.miss(self) -> Int { @tilt() - @food_bearing }
+
+// An egg is fixed to a rock and has its own food, so it neither sinks nor tips.
+pub fn Snapshot.is_sinking(self) -> Bool { @month >= 0 and @balance.lift_percent() < least_lift }
+pub fn Snapshot.is_tipped(self) -> Bool { @month >= 0 and @miss().abs() > arm_reach }
+
+pub fn Snapshot.is_cracking(self) -> Bool {
+  @shell.chambers.any(chamber => chamber.crack?.month == @month)
+}
+
+pub type Life {
+  pub readonly plan: Plan,
+  pub readonly sea: Sea,
+  pub readonly months: List<Snapshot>,
+}
+  claim @months.size == last_month - first_month + 1
+  claim every index, now in @months { now.month == first_month + index }
+  // A sealed chamber never changes shape.
+  claim every index in 1..@months.size {
+    keeps_rooms(@months[index - 1].shell, @months[index].shell)
+  }
+  // Each new wall adds exactly one chamber, and nothing else adds any.
+  claim @months[0].shell.chambers.size == walls_due(@plan, first_month)
+  claim every index in 1..@months.size {
+    @months[index].shell.chambers.size
+      == @months[index - 1].shell.chambers.size + walls_due(@plan, first_month + index)
+  }
+  // A chamber cracks when the animal goes below its wall's safe depth, and at no other time.
+  claim every chamber in @months[0].shell.chambers { chamber.crack is none }
+  claim every index in 1..@months.size { cracks_fairly(@months[index - 1].shell, @months[index]) }
+
+// A plan never has two walls in the same month.
+spec fn walls_due(plan: Plan, month: Int) -> Int {
+  if plan.walls.any(wall => wall.month == month) { 1 } else { 0 }
+}
+
+spec fn cracks_fairly(before: Shell, now: Snapshot) -> Bool {
+  every index, chamber in now.shell.chambers {
+    (chamber.crack is not none)
+      == ((index < before.chambers.size and before.chambers[index].crack is not none)
+        or (now.month >= 0 and now.depth > chamber.room.wall.safe_depth()))
+  }
+}
+
+pub fn Life.new(plan: Plan, sea: Sea) -> Life {
+  claim result.plan == plan and result.sea == sea
+
+  var months: List<Snapshot> = [grow(Shell(plan.coil), first_month, plan, sea)]
+  for month in first_month + 1..=last_month {
+    months.push(grow(months[months.size - 1].shell, month, plan, sea))
+  }
+
+  Life { plan, sea, months }
+}
+
+pub fn Life.at(self, month: Month) -> read Snapshot { @months[month - first_month] }
+
+fn grow(before: Shell, month: Month, plan: Plan, sea: Sea) -> Snapshot {
+  claim result.month == month
+  claim keeps_rooms(before, result.shell) and cracks_fairly(before, result)
+  claim result.shell.chambers.size == before.chambers.size + walls_due(plan, month)
+
+  // An animal that stays afloat is never taken below its food, where its walls weren't meant to go.
+  claim (result.depth == sea.food_depth(month)) == not result.is_sinking()
+  claim sea.food_depth(month) <= result.depth <= sea.floor_depth(month)
+
+  var shell = before
+  if plan.walls.first_where(wall => wall.month == month) is some(due) { shell.seal(due) }
+  shell.pump(weigh(shell, F64(month)).amount)
+
+  balance = Balance.of(shell, F64(month))
+  var depth = sea.food_depth(month)
+  if month >= 0 {
+    depth += ((least_lift - balance.lift_percent()) * meters_per_percent).clamp(0, floor_drop)
+    shell.dive(month, depth)
+  }
+
+  Snapshot { month, shell, balance, depth, food_bearing: sea.food_bearing(month) }
+}
