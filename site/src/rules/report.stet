@@ -1,0 +1,122 @@
+// What went wrong in a life, at which ages, and what might mend it.
+import math
+import ./age { Month, age_text, first_month, last_month }
+import ./balance { wall_weight }
+import ./life { Life, Snapshot }
+import ./shell { sea_water }
+
+pub table Trouble | label: Str | color: Literal {
+  sank            | "Sank"     | "#a58bff"
+  cracked         | "Cracked"  | "#ff5d6c"
+  tipped          | "Tipped"   | "#ffc53d"
+}
+
+pub fn Trouble.strikes(self, now: Snapshot) -> Bool {
+  match self {
+    :sank => now.is_sinking()
+    :cracked => now.is_cracking()
+    :tipped => now.is_tipped()
+  }
+}
+
+// An unbroken run of months, which includes both ends.
+pub data Spell { key from: Month, to: Month }
+
+pub fn Spell.covers(self, month: Int) -> Bool { @from <= month <= @to }
+
+pub fn Spell.ages(self) -> Text {
+  if @from == @to { age_text(@from) } else { "{age_text(@from)} to {age_text(@to)}" }
+}
+
+pub fn spells(life: Life, trouble: Trouble) -> List<Spell> {
+  // Every month with this trouble is marked, and no other is.
+  claim every now in life.months {
+    trouble.strikes(now) == result.any(it => it.covers(now.month))
+  }
+
+  runs(life.months.map(now => trouble.strikes(now)))
+}
+
+// Takes a flag for each month of a life, and joins the raised ones into spells.
+fn runs(flags: [Bool]) -> List<Spell> {
+  claim every index, flag in flags { flag == result.any(it => it.covers(first_month + index)) }
+
+  var found = List<Spell>()
+  for index, flag in flags {
+    invariant found.all(it => it.from <= it.to < first_month + index)
+    invariant every done in 0..index {
+      flags[done] == found.any(it => it.covers(first_month + done))
+    }
+
+    if not flag { continue }
+    month = first_month + index
+    if found.size > 0 and found[found.size - 1].to == month - 1 {
+      found[found.size - 1].to = month
+    } else {
+      found.push(Spell { from: month, to: month })
+    }
+
+    prove found[found.size - 1].covers(month)
+  }
+
+  found
+}
+
+pub data Finding { key trouble: Trouble, spells: List<Spell>, summary: Text, advice: Text }
+
+// One finding for each kind of trouble that the life had.
+pub fn findings(life: Life) -> List<Finding> {
+  Trouble.all.filter_map(trouble => finding(life, trouble))
+}
+
+fn finding(life: Life, trouble: Trouble) -> Finding? {
+  found = spells(life, trouble)
+  first = life.at((try found.first()).from)
+  months = life.months.count(now => trouble.strikes(now)).with_noun("month", "months")
+  cracks = life.at(last_month).shell.chambers.count(chamber => chamber.crack is not none)
+  (summary, advice) = match trouble {
+    :sank => ("Sank for {months}", sinking_advice(first))
+    :cracked => ("Cracked {cracks.with_noun("chamber", "chambers")}", cracking_advice(first, life))
+    :tipped => ("Tipped from its food for {months}", tipping_advice(first))
+  }
+
+  Finding { trouble, spells: found, summary, advice }
+}
+
+// One trouble brings on others, so each piece of advice is about the first time that it struck.
+fn sinking_advice(now: Snapshot) -> Text {
+  if now.shell.chambers.any(chamber => chamber.crack is not none and chamber.gas == 0.0) {
+    "Flooded chambers cost it lift. Mend the cracks first."
+  } else if would_more_walls_help(now) {
+    "It outgrew its lift while it waited for the next chamber. Put walls closer together there."
+  } else {
+    "Its walls were too heavy. Thin them, use fewer, or loosen the coil to make them smaller."
+  }
+}
+
+// Closer walls leave less space waiting to be drained, but they add weight. They pay if the share
+// of the lift that's waiting is well above the share of the weight that's walls.
+fn would_more_walls_help(now: Snapshot) -> Bool {
+  coil = now.shell.coil
+  possible_lift = coil.space(0.0, coil.rear_at(F64(now.month))).amount * sea_water
+  walls = math.sum_of(now.shell.chambers, chamber => wall_weight(chamber.room).amount)
+  1.0 - now.balance.lift / possible_lift > 1.4 * walls / now.balance.weight
+}
+
+fn cracking_advice(now: Snapshot, life: Life) -> Text {
+  chambers = now.shell.chambers
+  index = chambers.find_where(it => it.crack?.month == now.month) else panic("nothing cracked")
+  safe = chambers[index].room.wall.safe_depth()
+  cure = if safe < life.sea.food_depth(now.month) { "Thicken it." } else { "Keep it from sinking." }
+  "Wall {index + 1} was safe to {safe} m, and the animal went to {now.depth} m. {cure}"
+}
+
+fn tipping_advice(now: Snapshot) -> Text {
+  if now.is_sinking() {
+    "With too little gas to hold it upright, it rolled. Get it afloat first."
+  } else if now.miss() > 0 {
+    "Its head pointed above its food. A shell that widens faster has a shorter body, and faces lower."
+  } else {
+    "Its head pointed below its food. A shell that widens more slowly has a longer body, and faces higher."
+  }
+}

@@ -1,0 +1,52 @@
+import ./coil { Coil }
+import ./examples { first_draft, worked_example }
+import ./plan { Plan }
+import ./sea { Sea }
+
+fn advice(plan: Plan, sea: Sea, trouble: Trouble) -> Text {
+  finding(Life(plan, sea), trouble)?.advice else "none"
+}
+
+test "every sea can be lived in, though not by its first draft" {
+  for sea in Sea.all {
+    expect findings(Life(worked_example(sea), sea)).is_empty()
+    expect not findings(Life(first_draft(sea), sea)).is_empty()
+  }
+}
+
+test "neighboring months make one spell" {
+  for sea in Sea.all {
+    for trouble in Trouble.all {
+      found = spells(Life(first_draft(sea), sea), trouble)
+      for index in 1..found.size { expect found[index].from > found[index - 1].to + 1 }
+    }
+  }
+}
+
+test "a shell with too few walls is told to add some, and that cures it" {
+  coil = Coil { widening: 30, tightness: 100 }
+  expect advice(Plan(coil, 16, 22, 22), :reef, :sank).contains("Put walls closer together")
+  expect advice(Plan(coil, 22, 22, 22), :reef, :sank) == "none"
+}
+
+test "a shell with heavy walls is told to loosen its coil, and that cures it" {
+  tight = Plan(Coil { widening: 40, tightness: 100 }, 32, 40, 40)
+  expect advice(tight, :twilight, :sank).contains("loosen the coil")
+  expect advice(tight, :twilight, :cracked).ends_with("Keep it from sinking.")
+  loose = Plan(Coil { widening: 40, tightness: 10 }, 32, 40, 40)
+  expect findings(Life(loose, :twilight)).is_empty()
+}
+
+test "a tipped shell is sent toward the widening that works" {
+  slow = Plan(Coil { widening: 25, tightness: 100 }, 30, 22, 22)
+  fast = Plan(Coil { widening: 38, tightness: 100 }, 30, 22, 22)
+  expect advice(slow, :reef, :tipped).contains("widens faster")
+  expect advice(fast, :reef, :tipped).contains("widens more slowly")
+}
+
+test "a shell that sank because it flooded is told to mend its cracks" {
+  thin = Plan(Coil { widening: 30, tightness: 100 }, 30, 8, 8)
+  expect advice(thin, :reef, :sank).contains("Mend the cracks first")
+  expect advice(thin, :reef, :cracked)
+    == "Wall 1 was safe to 200 m, and the animal went to 203 m. Thicken it."
+}
