@@ -1,0 +1,105 @@
+// A shell that's been cut in half, to show its chambers.
+import browser
+import ../rules/report { Trouble }
+import ../rules/shell { Chamber, Room }
+import ./camera { Camera }
+import ./paint { Pen, curve, ink, ivory, mix }
+
+const water_color = "#1f7f9c"
+const flood_color = "#5a2a44"
+
+pub fn draw_shell(pen: Pen, camera: Camera, chambers: [Chamber], mouth: F64) {
+  sealed_to = chambers.last()?.room.to else 0.0
+  draw_pearl(pen, camera, sealed_to, mouth)
+  for chamber in chambers {
+    draw_pearl(pen, camera, chamber.room.from, chamber.room.to)
+    if chamber.gas < 1.0 { draw_water(pen, camera, chamber) }
+  }
+
+  // This is the siphuncle, the living thread through which the chambers are drained.
+  paint.line(pen, camera.along(0.3, sealed_to, 0.5), "rgb(110 52 30 / 0.4)", 1.2)
+  for chamber in chambers {
+    draw_wall(pen, camera, chamber.room, ivory)
+    if chamber.crack is not none { draw_crack(pen, camera, chamber.room) }
+  }
+
+  draw_casing(pen, camera, mouth)
+}
+
+// The hollow inside of a room. Its sheen shifts along the coil, as mother-of-pearl's does.
+fn draw_pearl(pen: Pen, camera: Camera, from: F64, to: F64) {
+  center = camera.spot(mix(from, to, 0.65), 0.6)
+  reach =
+    max((camera.spot(from, 0.0) - center).length(), (camera.spot(from, 1.0) - center).length())
+  sheen = pen.create_radial_gradient(center.x, center.y, 0, center.x, center.y, reach)
+  sheen.add_color_stop(0, "hsl({(to * 420.0).floor_mod(360.0)} 38% 87%)")
+  sheen.add_color_stop(0.45, "#e2c39c")
+  sheen.add_color_stop(1, "#96603c")
+  paint.follow(pen, camera.outline(from, to))
+  pen.fill_style = sheen
+  pen.fill()
+
+  pen.save()
+  pen.clip()
+  pen.stroke_style = "rgb(80 40 20 / 0.1)"
+  for share in [0.06, 0.11, 0.18] {
+    pen.line_width = reach * share
+    pen.stroke()
+  }
+
+  pen.restore()
+}
+
+// The water lies level, however the shell is turned.
+fn draw_water(pen: Pen, camera: Camera, chamber: Chamber) {
+  outline = camera.outline(chamber.room.from, chamber.room.to)
+  heights = outline.map(point => point.y)
+  surface = mix(heights.min() else 0.0, heights.max() else 0.0, chamber.gas)
+  under_water = outline.map(point => paint.at(point.x, max(point.y, surface)))
+  paint.shape(pen, under_water, if chamber.crack is none { water_color } else { flood_color })
+}
+
+pub fn draw_wall(pen: Pen, camera: Camera, room: Room, color: Str) {
+  thickness = camera.width(room.to) * F64(room.wall.thickness) / 1000.0
+  paint.line(pen, camera.wall(room.to), color, 0.6 + thickness * 1.4)
+}
+
+fn draw_crack(pen: Pen, camera: Camera, room: Room) {
+  zigzag = [0.9, 0.4, 0.7, 0.3, 0.65, 0.35, 0.55]
+  points =
+    List.filled_by(7, step => camera.spot(mix(room.from, room.to, zigzag[step]), F64(step) / 6.0))
+  paint.line(pen, points, Trouble.cracked.color, (camera.width(room.to) / 30.0).clamp(1.0, 2.5))
+}
+
+fn draw_casing(pen: Pen, camera: Camera, mouth: F64) {
+  band(pen, camera, 0.0, mouth, -0.018, 0.012, ivory)
+  band(pen, camera, 0.0, mouth, 0.985, 1.045, ivory)
+
+  // The tiger stripes show along the cut edge, and stop short of an adult's white lip.
+  for stripe in 30..116 {
+    from = F64(stripe) / 36.0
+    if from + 0.014 < mouth {
+      band(pen, camera, from, from + 0.014, 1.016, 1.047, "#b5502a")
+    }
+  }
+}
+
+fn band(pen: Pen, camera: Camera, from: F64, to: F64, inner: F64, outer: F64, color: Str) {
+  paint.shape(pen, camera.along(from, to, inner) + camera.along(to, from, outer), color)
+}
+
+// Writes each wall's safe depth in the chamber behind it, if there's room.
+pub fn draw_safe_depths(pen: Pen, camera: Camera, chambers: [Chamber]) {
+  for chamber in chambers {
+    room = chamber.room
+    length = (camera.spot(room.to, 0.72) - camera.spot(room.from, 0.72)).length()
+    if length < 46.0 or camera.width(room.from) < 66.0 { continue }
+    color = if chamber.gas < 0.5 { ivory } else { ink }
+    paint.label(
+      pen,
+      "{room.wall.safe_depth()} m",
+      camera.spot(mix(room.from, room.to, 0.5), 0.68),
+      color,
+    )
+  }
+}
