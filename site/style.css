@@ -1,6 +1,67 @@
 @import "stet/look";
 
-/* The build works out the page's colors from this one. `stet doc PAGE-PARTS.look` has the other settings, and the classes. */
-@palette { color: #2a5bd7 }
+@palette { color: #2fc9bb; gray: cool }
 
-#stage { width: 900px; height: 500px; background: #071a26 }
+:root {
+  --font-heading: "Iowan Old Style", Palatino, Georgia, "Liberation Serif", serif;
+  --abyss: #04101a;
+  --slate: #0b2130;
+  --edge: #1c3a4c;
+  --ivory: #fff8ea;
+  --mist: #9fbccb;
+  --highlight: #5ff2e0;
+}
+
+body { background: var(--abyss); color: var(--ivory) }
+
+/* These match the colors that the canvas uses, in rules/report.stet. */
+.sank { --tone: #a58bff }
+.cracked { --tone: #ff5d6c }
+.tipped { --tone: #ffc53d }
+
+/* The frame */
+.page { max-width: 110rem; margin: 0 auto; padding: 0 1rem 1rem }
+.masthead { display: flex; flex-wrap: wrap; align-items: center; gap: 0 1.25rem; min-height: 3.75rem }
+.masthead h1 { font-size: 1.8rem; font-style: italic; font-weight: 400; letter-spacing: 0 }
+.masthead p { flex: 1; color: var(--mist) }
+
+.bench {
+  display: grid;
+  grid-template: "stage panel" minmax(0, 1fr) "chart panel" auto / minmax(0, 1fr) 22rem;
+  gap: 0.75rem;
+  height: clamp(36rem, 100dvh - 4.75rem, 70rem);
+}
+
+.stage, .panel { border: 1px solid var(--edge); border-radius: 0.9rem; background: var(--slate) }
+
+/* The large picture */
+.stage { grid-area: stage; position: relative; overflow: hidden }
+.stage canvas { position: absolute; width: 100%; height: 100% }
+.corner { position: absolute; display: flex; gap: 0.25rem; margin: 0.6rem 0.75rem }
+.top-left { top: 0; left: 0 }
+.top-right { top: 0; right: 0 }
+
+/* The side panel */
+.panel { grid-area: panel; display: flex; flex-direction: column; gap: 0.85rem; padding: 1rem 1rem 0; overflow-y: auto }
+.panel section { display: grid; gap: 0.35rem }
+.panel h2 { font-size: 1.2rem; font-weight: 400; letter-spacing: 0 }
+.panel h2 small { margin-left: 0.4rem; font: 0.8rem var(--font-sans); color: var(--mist) }
+.note { font-size: 0.82rem; line-height: 1.4; color: var(--tone, var(--mist)) }
+.seas { display: flex; width: 100% }
+.seas button { flex: auto; padding-inline: 0.4rem }
+
+.slider { grid-template-columns: auto 1fr; gap: 0 0.5rem; font-size: 0.85rem; font-weight: 400 }
+.slider input { grid-column: 1 / -1; width: 100%; height: 1.4rem; min-height: 0 }
+.reading { text-align: right; color: var(--mist); font-variant-numeric: tabular-nums }
+
+.one-wall { margin: 0 -0.4rem; padding: 0.4rem 0.6rem 0.6rem; border-radius: 0.6rem; background: #10303f }
+.one-wall header { display: flex; align-items: center }
+.one-wall h2 { flex: 1; color: var(--highlight) }
+
+@media (max-width: 56rem) {
+  .page { padding: 0 0.5rem 1rem }
+  .masthead { padding: 0.6rem 0.25rem }
+  .masthead p { flex-basis: 100% }
+  .bench { grid-template: "stage" min(100vw, 30rem) "chart" auto "panel" auto / minmax(0, 1fr); height: auto }
+  .panel { overflow: visible }
+}

@@ -112,3 +112,12 @@ pub fn Plan.set_thickness(edit self, index: Int, thickness: Thickness) {
 
   @walls[index].thickness = thickness
 }
+
+// The month halfway through the chamber that a wall closes, if another wall would fit there.
+pub fn Plan.split_point(self, index: Int) -> Month? {
+  require 0 <= index < @walls.size
+
+  (earliest, month) = (@leeway(index).0, @walls[index].month)
+  if earliest == month or @walls.size == most_walls { return none }
+  (earliest + month - 1).floor_div(2)
+}

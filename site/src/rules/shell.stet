@@ -1,7 +1,7 @@
 // The sealed part of a shell. Only this file can change a chamber, so its claims cover them all.
 import ./age { Month }
 import ./coil { Coil }
-import ./plan { Wall }
+import ./plan { Plan, Wall }
 import ./vector { Bulk }
 
 // The grams of sea water in a cubic millimeter, which is the lift that as much gas gives.
@@ -34,6 +34,13 @@ pub spec fn keeps_rooms(earlier: Shell, later: Shell) -> Bool {
 }
 
 pub fn Shell.new(coil: Coil) -> Shell { Shell { coil, chambers: [] } }
+
+// Every chamber that a plan calls for, empty and sound.
+pub fn planned_chambers(plan: Plan) -> List<Chamber> {
+  var shell = Shell(plan.coil)
+  for wall in plan.walls { shell.seal(wall) }
+  shell.chambers.map(chamber => Chamber { ..chamber, gas: 1.0 })
+}
 
 // Closes off the room behind the body. It starts out full of water.
 pub fn Shell.seal(edit self, wall: Wall) {

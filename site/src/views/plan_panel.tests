@@ -1,0 +1,86 @@
+import test_tabs { BrowserTab, css, open_blank_tab, open_tab }
+
+with test_tabs
+
+fn readings(tab: BrowserTab) -> List<Text> { tab.texts(css(".reading")) }
+
+fn slide(tab: BrowserTab, label: Str, level: Int) { tab.type(label, "{level}") }
+
+test "the sliders read back the plan" {
+  tab = open_tab("/")
+  slide(tab, "Widening", 30)
+  slide(tab, "How many", 3)
+  slide(tab, "Innermost thickness", 10)
+  slide(tab, "Outermost thickness", 20)
+  slide(tab, "Sealed at", 144)
+
+  // An adult's last wall spans from 23.85 mm to 76.8 mm, and this one is 2% as thick as it's wide.
+  expect readings(tab) == [
+    "3.0× each turn",
+    "whorls touch",
+    "3 walls",
+    "safe to 250 m",
+    "safe to 500 m",
+    "12 yr",
+    "1.06 mm, safe to 500 m",
+  ]
+  expect tab.is_visible("Too thin: its food goes down to 520 m.")
+  slide(tab, "Thickness", 21)
+  expect tab.is_visible("Enough for food that goes down to 520 m.")
+  tab.click("Previous wall")
+  expect tab.value("Sealed at") == "56" and tab.value("Thickness") == "15"
+}
+
+test "a wall adds one chamber, and taking it out removes one" {
+  tab = open_tab("/")
+  tab.click("Add a wall behind this one")
+  expect tab.is_visible("Wall 15 of 17") and tab.value("Sealed at") == "125"
+  expect tab.name_of(css("#stage")) == "The planned shell, with 17 chambers"
+  tab.click("Remove this wall")
+  expect tab.name_of(css("#stage")) == "The planned shell, with 16 chambers"
+  slide(tab, "How many", 2)
+  expect tab.is_disabled("Remove this wall") and tab.is_visible("Wall 2 of 2")
+  slide(tab, "How many", 48)
+  expect tab.is_disabled("Add a wall behind this one")
+}
+
+test "Undo and Redo go a change at a time, even past Start over" {
+  tab = open_tab("/")
+  expect tab.is_disabled("Undo")
+  slide(tab, "Tightness", 40)
+  tab.click("Start over")
+  expect tab.value("Tightness") == "100"
+  tab.click("Undo")
+  expect tab.value("Tightness") == "40"
+  tab.click("Undo")
+  expect tab.value("Tightness") == "100" and tab.is_disabled("Undo")
+  tab.click("Redo")
+  expect tab.value("Tightness") == "40"
+}
+
+test "each sea keeps its own plan, through a reload" {
+  tab = open_tab("/")
+  slide(tab, "Widening", 41)
+  tab.click("Twilight deep")
+  expect tab.is_disabled("Undo")
+  slide(tab, "Widening", 22)
+  tab.reload()
+  expect tab.value("Widening") == "22"
+  tab.click("Reef slope")
+  expect tab.value("Widening") == "41"
+}
+
+test "two tabs share a plan, and neither can undo the other's work" {
+  (first, second) = (open_tab("/"), open_tab("/"))
+  slide(first, "Widening", 41)
+  slide(second, "Tightness", 30)
+  expect readings(first)[..2] == ["4.1× each turn", "30%"] and first.is_disabled("Undo")
+}
+
+test "a damaged notebook gives way to the first draft" {
+  tab = open_blank_tab()
+  plan = `{"coil":{"widening":30,"tightness":5},"walls":[]}`
+  tab.store(:local, "notebook", `{"sea":"reef","entries":[{"sea":"reef","plan":` + plan + `}]}`)
+  tab.visit("/")
+  expect readings(tab)[..3] == ["2.8× each turn", "whorls touch", "16 walls"]
+}
