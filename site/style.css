@@ -3,16 +3,19 @@
 @palette { color: #2fc9bb; gray: cool }
 
 :root {
+  color-scheme: dark;
+  --background: #04101a;
+  --foreground: #fff8ea;
+  --muted: #143243;
+  --muted-foreground: #9fbccb;
+  --card: #0b2130;
+  --popover: #0b2130;
+  --border: #1c3a4c;
   --font-heading: "Iowan Old Style", Palatino, Georgia, "Liberation Serif", serif;
-  --abyss: #04101a;
-  --slate: #0b2130;
-  --edge: #1c3a4c;
-  --ivory: #fff8ea;
-  --mist: #9fbccb;
   --highlight: #5ff2e0;
 }
 
-body { background: var(--abyss); color: var(--ivory) }
+h1, h2, h3, p { margin: 0 }
 
 /* These match the colors that the canvas uses, in rules/report.stet. */
 .sank { --tone: #a58bff }
@@ -23,7 +26,7 @@ body { background: var(--abyss); color: var(--ivory) }
 .page { max-width: 110rem; margin: 0 auto; padding: 0 1rem 1rem }
 .masthead { display: flex; flex-wrap: wrap; align-items: center; gap: 0 1.25rem; min-height: 3.75rem }
 .masthead h1 { font-size: 1.8rem; font-style: italic; font-weight: 400; letter-spacing: 0 }
-.masthead p { flex: 1; color: var(--mist) }
+.masthead p { flex: 1; color: var(--muted-foreground) }
 
 .bench {
   display: grid;
@@ -32,7 +35,7 @@ body { background: var(--abyss); color: var(--ivory) }
   height: clamp(36rem, 100dvh - 4.75rem, 70rem);
 }
 
-.stage, .panel { border: 1px solid var(--edge); border-radius: 0.9rem; background: var(--slate) }
+.stage, .panel { border: 1px solid var(--border); border-radius: 0.9rem; background: var(--card) }
 
 /* The large picture */
 .stage { grid-area: stage; position: relative; overflow: hidden }
@@ -45,14 +48,14 @@ body { background: var(--abyss); color: var(--ivory) }
 .panel { grid-area: panel; display: flex; flex-direction: column; gap: 0.85rem; padding: 1rem 1rem 0; overflow-y: auto }
 .panel section { display: grid; gap: 0.35rem }
 .panel h2 { font-size: 1.2rem; font-weight: 400; letter-spacing: 0 }
-.panel h2 small { margin-left: 0.4rem; font: 0.8rem var(--font-sans); color: var(--mist) }
-.note { font-size: 0.82rem; line-height: 1.4; color: var(--tone, var(--mist)) }
+.panel h2 small { margin-left: 0.4rem; font: 0.8rem var(--font-sans); color: var(--muted-foreground) }
+.note { font-size: 0.82rem; line-height: 1.4; color: var(--tone, var(--muted-foreground)) }
 .seas { display: flex; width: 100% }
 .seas button { flex: auto; padding-inline: 0.4rem }
 
 .slider { grid-template-columns: auto 1fr; gap: 0 0.5rem; font-size: 0.85rem; font-weight: 400 }
 .slider input { grid-column: 1 / -1; width: 100%; height: 1.4rem; min-height: 0 }
-.reading { text-align: right; color: var(--mist); font-variant-numeric: tabular-nums }
+.reading { text-align: right; color: var(--muted-foreground); font-variant-numeric: tabular-nums }
 
 .one-wall { margin: 0 -0.4rem; padding: 0.4rem 0.6rem 0.6rem; border-radius: 0.6rem; background: #10303f }
 .one-wall header { display: flex; align-items: center }

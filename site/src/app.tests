@@ -6,3 +6,10 @@ test "a shell is drawn in the middle of the canvas" {
   tab = open_tab("/")
   expect tab.color_at(css("#stage"), 400.0, 500.0).r > 150
 }
+
+test "the water is darker in a deeper sea" {
+  tab = open_tab("/")
+  expect tab.color_at(css("#stage"), 20.0, 80.0).g > 70
+  tab.click("Twilight deep")
+  expect tab.color_at(css("#stage"), 20.0, 80.0).g < 30
+}

@@ -1,9 +1,12 @@
 // The large picture.
 import browser
 import icons { Icon }
+import ../draw/animal { draw_animal }
 import ../draw/camera { Camera }
+import ../draw/ocean { draw_ocean }
 import ../draw/paint { Pen, at }
 import ../draw/shell_picture { draw_safe_depths, draw_shell, draw_wall }
+import ../rules/age { last_month }
 import ../rules/coil { adult_turns }
 import ../rules/examples { first_draft, worked_example }
 import ../rules/shell { planned_chambers }
@@ -16,16 +19,31 @@ live planned = planned_chambers(workshop.plan)
 fn animate(canvas: HTMLCanvasElement) {
   pen = canvas.get_context("2d") else return
   loop {
-    _ = await Window.next_frame()
-    size = paint.fit(canvas, pen)
-    pen.clear_rect(0, 0, size.x, size.y)
-    draw_plan(pen, size)
+    now = await Window.next_frame()
+    clock = if Window.matches_media("(prefers-reduced-motion: reduce)") {
+      0.0
+    } else {
+      now / 1000.0
+    }
+
+    draw_plan(pen, paint.fit(canvas, pen), clock)
   }
 }
 
-fn draw_plan(pen: Pen, size: Vector) {
-  camera = Camera.portrait(workshop.plan.coil, size, at(24.0, 40.0))
+fn plan_camera(size: Vector) -> Camera {
+  // The shell sits a little to the left, to leave room for the arms.
+  Camera.portrait(
+    workshop.plan.coil,
+    at(size.x - min(size.x * 0.17, size.y * 0.24), size.y),
+    at(16.0, 40.0),
+  )
+}
+
+fn draw_plan(pen: Pen, size: Vector, clock: F64) {
+  camera = plan_camera(size)
+  draw_ocean(pen, size, F64(workshop.sea.food_depth(0)), clock)
   draw_shell(pen, camera, @planned, adult_turns)
+  draw_animal(pen, camera, F64(last_month), clock)
   draw_safe_depths(pen, camera, @planned)
   draw_wall(pen, camera, @planned[workshop.selected].room, paint.highlight)
 }
