@@ -21,6 +21,7 @@ h1, h2, h3, p { margin: 0 }
 .sank { --tone: #a58bff }
 .cracked { --tone: #ff5d6c }
 .tipped { --tone: #ffc53d }
+.food { --tone: #9be58a }
 
 /* The frame */
 .page { max-width: 110rem; margin: 0 auto; padding: 0 1rem 1rem }
@@ -35,7 +36,7 @@ h1, h2, h3, p { margin: 0 }
   height: clamp(36rem, 100dvh - 4.75rem, 70rem);
 }
 
-.stage, .panel { border: 1px solid var(--border); border-radius: 0.9rem; background: var(--card) }
+.stage, .chart, .panel { border: 1px solid var(--border); border-radius: 0.9rem; background: var(--card) }
 
 /* The large picture */
 .stage { grid-area: stage; position: relative; overflow: hidden }
@@ -43,6 +44,12 @@ h1, h2, h3, p { margin: 0 }
 .corner { position: absolute; display: flex; gap: 0.25rem; margin: 0.6rem 0.75rem }
 .top-left { top: 0; left: 0 }
 .top-right { top: 0; right: 0 }
+
+/* The chart */
+.chart { grid-area: chart; display: block; margin: 0 }
+.chart canvas { display: block; width: 100%; height: clamp(10.5rem, 24dvh, 16rem) }
+.chart figcaption { margin: 0; padding: 0.55rem 1rem 0.1rem; font-size: 0.82rem; color: var(--muted-foreground) }
+.chart figcaption span { color: var(--tone) }
 
 /* The side panel */
 .panel { grid-area: panel; display: flex; flex-direction: column; gap: 0.85rem; padding: 1rem 1rem 0; overflow-y: auto }

@@ -1,6 +1,7 @@
 import widgets/tooltips
 import ./views/plan_panel { PlanPanel }
 import ./views/stage { Stage }
+import ./views/timeline { PlanChart }
 
 view Page() {
   <div class="page dark">
@@ -10,6 +11,7 @@ view Page() {
     </header>
     <main class="bench">
       <Stage/>
+      <PlanChart/>
       <aside class="panel"><PlanPanel/></aside>
     </main>
     <tooltips.Tooltips/>

@@ -4,7 +4,7 @@ with test_tabs
 
 test "a shell is drawn in the middle of the canvas" {
   tab = open_tab("/")
-  expect tab.color_at(css("#stage"), 400.0, 500.0).r > 150
+  expect tab.color_at(css("#stage"), 400.0, 380.0).r > 150
 }
 
 test "the water is darker in a deeper sea" {

@@ -73,7 +73,7 @@ fn draw_face(pen: Pen) {
   pen.begin_path()
   pen.move_to(-0.33, -0.33)
   pen.line_to(0.38, -0.46)
-  pen.bezier_curve_to(0.56, -0.3, 0.6, -0.1, 0.62, 0.1)
+  pen.bezier_curve_to(0.56, -0.3, 0.58, -0.1, 0.68, 0.05)
   pen.quadratic_curve_to(-0.1, 0.45, -0.33, -0.33)
   pen.fill_style = skin
   pen.fill()

@@ -11,6 +11,8 @@ pub const mist = "#9fbccb"
 pub const highlight = "#5ff2e0"
 pub const food_color = "#9be58a"
 
+const font = "12px 'Helvetica Neue', Arial, sans-serif"
+
 pub fn at(x: F64, y: F64) -> Vector { Vector { x, y } }
 
 // Gives a canvas one pixel for each of the screen's, and returns its size in CSS pixels.
@@ -65,7 +67,7 @@ pub fn dot(pen: Pen, center: Vector, radius: F64, color: Str) {
 }
 
 pub fn label(pen: Pen, text: Str, place: Vector, color: Str, align: CanvasTextAlign = :center) {
-  pen.font = "12px system-ui, sans-serif"
+  pen.font = font
   pen.text_align = align
   pen.text_baseline = :middle
   pen.fill_style = color
@@ -74,7 +76,7 @@ pub fn label(pen: Pen, text: Str, place: Vector, color: Str, align: CanvasTextAl
 
 // A label on a dark pill, which can be read over anything.
 pub fn tag(pen: Pen, text: Str, place: Vector, color: Str) {
-  pen.font = "12px system-ui, sans-serif"
+  pen.font = font
   half = at(pen.measure_text(text).width / 2.0, 0.0)
   line(pen, [place - half, place + half], ink, 20.0)
   label(pen, text, place, color)
