@@ -51,6 +51,11 @@ h1, h2, h3, p { margin: 0 }
 .chart figcaption { margin: 0; padding: 0.55rem 1rem 0.1rem; font-size: 0.82rem; color: var(--muted-foreground) }
 .chart figcaption span { color: var(--tone) }
 
+.stage canvas, .chart canvas { touch-action: pan-y pinch-zoom }
+.chart .editable { touch-action: none }
+.editable, .over-gap { cursor: copy }
+.over-wall { cursor: grab }
+
 /* The side panel */
 .panel { grid-area: panel; display: flex; flex-direction: column; gap: 0.85rem; padding: 1rem 1rem 0; overflow-y: auto }
 .panel section { display: grid; gap: 0.35rem }

@@ -2,8 +2,8 @@ import test_tabs { BrowserTab, css }
 import ./rules/vector { Vector }
 
 // A pixel of a canvas, written as it would be in CSS.
-pub fn color(tab: BrowserTab, canvas: Str, point: Vector) -> Text {
-  pixel = tab.color_at(css(canvas), point.x, point.y)
+pub fn color(tab: BrowserTab, canvas: Str, place: Vector) -> Text {
+  pixel = tab.color_at(css(canvas), place.x, place.y)
   "#{pixel.r.hex(2)}{pixel.g.hex(2)}{pixel.b.hex(2)}"
 }
 
@@ -19,4 +19,22 @@ pub fn on_chart(tab: BrowserTab, month: Int, depth: Int) -> Vector {
     x: 58.0 + (size.x - 78.0) * F64(month + 30) / 174.0,
     y: 10.0 + (size.y - 36.0) * F64(depth) / 1250.0,
   }
+}
+
+pub fn point(tab: BrowserTab, canvas: Str, place: Vector) {
+  tab.point_at(css(canvas), place.x, place.y)
+}
+
+// Presses at one place and moves to another, and leaves the button held.
+pub fn pull(tab: BrowserTab, canvas: Str, from: Vector, to: Vector) {
+  point(tab, canvas, from)
+  tab.pointer_down()
+  point(tab, canvas, (from + to) / 2.0)
+  point(tab, canvas, to)
+}
+
+pub fn click_at(tab: BrowserTab, canvas: Str, place: Vector) {
+  point(tab, canvas, place)
+  tab.pointer_down()
+  tab.pointer_up()
 }

@@ -37,7 +37,7 @@ pub fn Camera.spot(self, turns: F64, share: F64) -> Vector {
   @show(@coil.section(turns + span * (lean + 0.3)).across(share))
 }
 
-pub fn Camera.wall(self, turns: F64) -> List<Vector> { curve(16, share => @spot(turns, share)) }
+pub fn Camera.wall(self, turns: F64) -> List<Vector> { curve(24, share => @spot(turns, share)) }
 
 // A line that runs along the tube, a fixed share of the way across it.
 pub fn Camera.along(self, from: F64, to: F64, share: F64) -> List<Vector> {

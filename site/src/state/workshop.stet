@@ -27,6 +27,9 @@ pub var history = History<Plan>.new()
 var settled: Plan = @plan
 var chosen = @plan.walls.size - 2
 
+// The id of the pointer that's dragging the selected wall.
+pub var holder: Int? = none
+
 // The plan may have lost walls since one was chosen.
 pub live selected = @chosen.clamp(0, @plan.walls.size - 1)
 pub live wall = @plan.walls[@selected]
@@ -56,7 +59,33 @@ pub fn adopt(other: Plan) {
   settle()
 }
 
+// What a pointer is over: a wall, or a place where one could be added.
+pub type Target = wall(index: Int) | gap(month: Month)
+
+// Starts to drag a wall, which is made first if need be. Returns false if it can't.
+pub fn grab(target: Target, event: PointerEvent) -> Bool {
+  if event.button != 0 or @holder is not none { return false }
+  settle()
+  match target {
+    :wall(index) => select(index)
+    :gap(month) => if not add_wall(month) { return false }
+  }
+
+  @holder = event.id
+  true
+}
+
+pub fn release(event: PointerEvent) {
+  if @holder == event.id { settle() }
+}
+
+// Takes back a drag that was interrupted.
+pub fn abandon() {
+  if @holder.take() is not none { @plan = @settled }
+}
+
 pub fn settle() {
+  @holder = none
   if @plan == @settled { return }
   @history.record(@settled)
   save()
@@ -87,6 +116,7 @@ fn save() {
 }
 
 fn load() {
+  @holder = none
   @plan = @notebook.value.plan(@sea)
   @settled = @plan
   @history.clear()

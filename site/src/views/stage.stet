@@ -6,15 +6,20 @@ import ../draw/camera { Camera }
 import ../draw/ocean { draw_ocean }
 import ../draw/paint { Pen, at }
 import ../draw/shell_picture { draw_safe_depths, draw_shell, draw_wall }
-import ../rules/age { last_month }
-import ../rules/coil { adult_turns }
+import ../rules/age { Month, first_month, last_month }
+import ../rules/coil { Coil, adult_turns }
 import ../rules/examples { first_draft, worked_example }
+import ../rules/plan { most_walls }
 import ../rules/shell { planned_chambers }
 import ../rules/vector { Vector }
-import ../state/workshop
+import ../state/workshop { Target }
 import ./plan_panel { Tool }
 
+const grab_distance = 9.0
+
+var hovered: Target? = none
 live planned = planned_chambers(workshop.plan)
+live is_full = workshop.plan.walls.size == most_walls
 
 fn animate(canvas: HTMLCanvasElement) {
   pen = canvas.get_context("2d") else return
@@ -30,33 +35,87 @@ fn animate(canvas: HTMLCanvasElement) {
   }
 }
 
-fn plan_camera(size: Vector) -> Camera {
+fn plan_camera(coil: Coil, size: Vector) -> Camera {
   // The shell sits a little to the left, to leave room for the arms.
-  Camera.portrait(
-    workshop.plan.coil,
-    at(size.x - min(size.x * 0.17, size.y * 0.24), size.y),
-    at(16.0, 40.0),
-  )
+  Camera.portrait(coil, at(size.x - min(size.x * 0.17, size.y * 0.24), size.y), at(16.0, 40.0))
 }
 
 fn draw_plan(pen: Pen, size: Vector, clock: F64) {
-  camera = plan_camera(size)
+  camera = plan_camera(workshop.plan.coil, size)
   draw_ocean(pen, size, F64(workshop.sea.food_depth(0)), clock)
   draw_shell(pen, camera, @planned, adult_turns)
   draw_animal(pen, camera, F64(last_month), clock)
   draw_safe_depths(pen, camera, @planned)
   draw_wall(pen, camera, @planned[workshop.selected].room, paint.highlight)
+  if @hovered is some(:gap(month)) {
+    paint.dashes(pen, camera.wall(camera.coil.rear_at(F64(month))), paint.ink, 1.5)
+  }
+}
+
+// How many pixels the pointer is from the wall that a month would have.
+fn distance_to_wall(camera: Camera, month: Int, event: PointerEvent) -> F64 {
+  wall = camera.wall(camera.coil.rear_at(F64(month)))
+  wall.map(point => (point - at(event.x, event.y)).length()).min()
+    else panic("a wall has no points")
+}
+
+fn month_under(camera: Camera, from: Month, to: Month, event: PointerEvent) -> Month {
+  months = List.filled_by(to - from + 1, step => from + step)
+  months.min_by(month => distance_to_wall(camera, month, event)) else from
+}
+
+fn target_under(event: PointerEvent) -> Target? {
+  camera = plan_camera(workshop.plan.coil, at(event.width, event.height))
+  distances = workshop.plan.walls.map(wall => distance_to_wall(camera, wall.month, event))
+  least = try distances.min()
+  if least <= grab_distance { return :wall(try distances.find(least)) }
+  month = month_under(camera, first_month, last_month, event)
+  if @is_full or distance_to_wall(camera, month, event) > grab_distance {
+    none
+  } else {
+    :gap(month)
+  }
+}
+
+fn press(event: PointerEvent) {
+  target = target_under(event) else return
+  if workshop.grab(target, event) { @hovered = :wall(workshop.selected) }
+}
+
+fn drag(event: PointerEvent) {
+  if workshop.holder == event.id {
+    (earliest, latest) = workshop.plan.leeway(workshop.selected)
+    camera = plan_camera(workshop.plan.coil, at(event.width, event.height))
+    workshop.move_wall(month_under(camera, earliest, latest, event))
+  } else {
+    @hovered = target_under(event)
+  }
 }
 
 pub view Stage() {
   <div class="stage">
     <canvas
       id="stage"
+      class.over-wall={@hovered is some(:wall(_))}
+      class.over-gap={@hovered is some(:gap(_))}
       role="img"
       aria-label="The planned shell, with {@planned.size} chambers"
       on.mount={await animate(element)}
+      on.pointerdown={press(event)}
+      on.pointermove={drag(event)}
+      on.pointerup={workshop.release(event)}
+      on.pointercancel={workshop.abandon()}
+      on.pointerleave={@hovered = none}
     ></canvas>
     <PlanTools/>
+    <p class="corner bottom-left note">
+      "Drag a wall to move it. "
+      if @is_full {
+        "A shell can't have more than {most_walls}."
+      } else {
+        "Click in a chamber to add one."
+      }
+    </p>
   </div>
 }
 

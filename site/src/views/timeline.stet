@@ -1,8 +1,13 @@
 // The chart under the large picture.
 import browser
-import ../draw/chart { draw_plan_chart }
-import ../draw/paint
-import ../state/workshop
+import ../draw/chart { draw_plan_chart, plan_lane }
+import ../draw/paint { at }
+import ../rules/age { nearest_month }
+import ../rules/plan { meters_per_thickness, thickest, thinnest }
+import ../rules/vector { Vector }
+import ../state/workshop { Target }
+
+const grab_distance = 9.0
 
 fn keep_drawn(canvas: HTMLCanvasElement) {
   pen = canvas.get_context("2d") else return
@@ -14,19 +19,55 @@ fn keep_drawn(canvas: HTMLCanvasElement) {
   }
 }
 
+fn target_under(event: PointerEvent) -> Target? {
+  lane = plan_lane(at(event.width, event.height))
+  distances = workshop.plan.walls.map(wall => (lane.x(F64(wall.month)) - event.x).abs())
+  least = try distances.min()
+  if least <= grab_distance { return :wall(try distances.find(least)) }
+  month = nearest_month(lane.time_at(event.x))
+  if (lane.x(F64(month)) - event.x).abs() <= grab_distance { :gap(month) } else { none }
+}
+
 pub view PlanChart() {
+  // From the pointer to the end of the wall that it holds, so that a press alone changes nothing.
+  var offset = Vector {}
+  var is_over_wall = false
+
+  fn press(event: PointerEvent) {
+    target = target_under(event) else return
+    if not workshop.grab(target, event) { return }
+    lane = plan_lane(at(event.width, event.height))
+    @offset = lane.point(workshop.wall.month, workshop.wall.safe_depth()) - at(event.x, event.y)
+  }
+
+  fn drag(event: PointerEvent) {
+    @is_over_wall = target_under(event) is some(:wall(_))
+    if workshop.holder != event.id { return }
+    lane = plan_lane(at(event.width, event.height))
+    thickness = lane.value_at(event.y + @offset.y) / F64(meters_per_thickness)
+    workshop.move_wall(nearest_month(lane.time_at(event.x + @offset.x)))
+    workshop.set_thickness(thickness.round().to_int_clamped(thinnest, thickest))
+  }
+
   <figure class="chart">
     <figcaption>
-      "Each wall hangs down to its safe depth. "
-      <span class="food">"Food"</span>
-      " will take the animal below any that's "
-      <span class="cracked">"red"</span> "."
+      "Each wall hangs to its safe depth, and a "
+      <span class="cracked">"red"</span>
+      " one won't last as the "
+      <span class="food">"food"</span>
+      " goes deeper. Drag it down to thicken it, or sideways to move it."
     </figcaption>
     <canvas
       id="chart"
+      class="editable"
+      class.over-wall={@is_over_wall}
       role="img"
       aria-label="Each wall's safe depth, by age"
       on.mount={await keep_drawn(element)}
+      on.pointerdown={press(event)}
+      on.pointermove={drag(event)}
+      on.pointerup={workshop.release(event)}
+      on.pointercancel={workshop.abandon()}
     ></canvas>
   </figure>
 }

@@ -1,5 +1,5 @@
-import test_tabs { open_tab }
-import ../helpers { color, on_chart }
+import test_tabs { css, open_tab }
+import ../helpers { click_at, color, on_chart, point, pull }
 
 with test_tabs
 
@@ -11,4 +11,49 @@ test "each wall hangs to its safe depth, and a thin one is red until it's thicke
   for _ in 0..8 { tab.click("Previous wall") }
   tab.type("Thickness", "21")
   expect color(tab, "#chart", on_chart(tab, 39, 525)) == "#fff8ea"
+}
+
+test "a drag moves and thickens a wall, as one step" {
+  tab = open_tab("/")
+  pull(tab, "#chart", on_chart(tab, 39, 100), on_chart(tab, 44, 400))
+  tab.pointer_up()
+  point(tab, "#chart", on_chart(tab, 30, 900))
+  expect tab.value("Sealed at") == "44" and tab.value("Thickness") == "26"
+  tab.press("ctrl+z")
+  expect tab.value("Sealed at") == "39" and tab.value("Thickness") == "14"
+  expect tab.is_disabled("Undo")
+}
+
+test "a wall that's dragged off the chart stops at its neighbor" {
+  tab = open_tab("/")
+  pull(tab, "#chart", on_chart(tab, 39, 350), on_chart(tab, 170, -900))
+  expect tab.value("Sealed at") == "49" and tab.value("Thickness") == "2"
+}
+
+test "a click picks a wall or adds one, but does nothing on the labels" {
+  tab = open_tab("/")
+  click_at(tab, "#chart", on_chart(tab, 39, 900))
+  click_at(tab, "#chart", on_chart(tab, -38, 500))
+  expect tab.is_visible("Wall 7 of 16") and tab.is_disabled("Undo")
+  click_at(tab, "#chart", on_chart(tab, 33, 900))
+  expect tab.is_visible("Wall 7 of 17") and tab.value("Sealed at") == "33"
+}
+
+test "Escape or Undo in the middle of a drag takes it back, and ends it" {
+  tab = open_tab("/")
+  pull(tab, "#chart", on_chart(tab, 39, 350), on_chart(tab, 44, 700))
+  tab.press(each("escape", "ctrl+z"))
+  point(tab, "#chart", on_chart(tab, 46, 800))
+  tab.pointer_up()
+  expect tab.value("Sealed at") == "39" and tab.is_disabled("Undo")
+}
+
+test "a second finger is ignored, and an interrupted touch leaves no wall behind" {
+  tab = open_tab("/")
+  (first, second) = (on_chart(tab, 33, 500), on_chart(tab, 56, 500))
+  tab.finger_down(css("#chart"), first.x, first.y)
+  tab.finger_down(css("#chart"), second.x, second.y, finger: 2)
+  expect tab.value("How many") == "17"
+  tab.cancel_touch()
+  expect tab.value("How many") == "16"
 }

@@ -1,0 +1,30 @@
+import test_tabs { BrowserTab, open_tab }
+import ../helpers { canvas_size, click_at, color, pull }
+
+with test_tabs
+
+// The middle of the wall that the first draft would build in a month.
+fn on_shell(tab: BrowserTab, month: Int) -> Vector {
+  coil = Coil { widening: 28, tightness: 100 }
+  plan_camera(coil, canvas_size(tab, "#stage")).spot(coil.rear_at(F64(month)), 0.5)
+}
+
+test "a wall is dragged round the coil, and is drawn where it's dropped" {
+  tab = open_tab("/")
+  expect color(tab, "#stage", on_shell(tab, 119)) == "#fff8ea"
+  pull(tab, "#stage", on_shell(tab, 119), on_shell(tab, 124))
+  tab.pointer_up()
+  expect tab.is_visible("Wall 14 of 16") and tab.value("Sealed at") == "124"
+  expect color(tab, "#stage", on_shell(tab, 124)) == "#5ff2e0"
+  expect color(tab, "#stage", on_shell(tab, 119)) != "#fff8ea"
+}
+
+test "a click in a chamber splits it, and one on the body or the sea doesn't" {
+  tab = open_tab("/")
+  click_at(tab, "#stage", at(400.0, 380.0))
+  click_at(tab, "#stage", at(60.0, 200.0))
+  expect tab.is_disabled("Undo")
+  click_at(tab, "#stage", on_shell(tab, 136))
+  click_at(tab, "#stage", on_shell(tab, 136))
+  expect tab.is_visible("Wall 16 of 17") and tab.value("Sealed at") == "136"
+}
