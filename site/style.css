@@ -7,6 +7,8 @@
   --background: #04101a;
   --foreground: #fff8ea;
   --muted: #143243;
+  --secondary: #1c3a4c;
+  --accent: #1c3a4c;
   --muted-foreground: #9fbccb;
   --card: #0b2130;
   --popover: #0b2130;
@@ -44,6 +46,18 @@ h1, h2, h3, p { margin: 0 }
 .corner { position: absolute; display: flex; gap: 0.25rem; margin: 0.6rem 0.75rem }
 .top-left { top: 0; left: 0 }
 .top-right { top: 0; right: 0 }
+.bottom-left { bottom: 0; left: 0; pointer-events: none }
+.age { margin-left: 1rem; font: italic 1.8rem var(--font-heading) }
+.alarms { flex-direction: column; align-items: end; margin-top: 0.9rem }
+
+.pill {
+  padding: 0.15rem 0.65rem;
+  border: 1px solid var(--tone);
+  border-radius: 1rem;
+  background: var(--background);
+  color: var(--tone);
+  font-size: 0.82rem;
+}
 
 /* The chart */
 .chart { grid-area: chart; display: block; margin: 0 }
@@ -72,6 +86,18 @@ h1, h2, h3, p { margin: 0 }
 .one-wall { margin: 0 -0.4rem; padding: 0.4rem 0.6rem 0.6rem; border-radius: 0.6rem; background: #10303f }
 .one-wall header { display: flex; align-items: center }
 .one-wall h2 { flex: 1; color: var(--highlight) }
+
+.segmented { background: var(--muted) }
+.panel footer { position: sticky; bottom: 0; display: grid; margin-top: auto; padding: 0.5rem 0 1rem; background: var(--card) }
+.panel footer button { min-height: 2.75rem; font-size: 1rem }
+
+.transport { display: flex; justify-content: space-between; gap: 0.5rem }
+.transport > button { width: 6rem }
+.gauges { display: block; margin: 0 }
+.gauges div { display: grid; grid-template-columns: auto 1fr; align-items: baseline; gap: 0.2rem; padding: 0.8rem 0; border-top: 1px solid var(--border) }
+.gauges dd { margin: 0 }
+.figure { text-align: right; font: 1.35rem var(--font-heading); color: var(--tone, inherit) }
+.detail { grid-column: 1 / -1; min-height: 2lh; font-size: 0.82rem; color: var(--muted-foreground) }
 
 @media (max-width: 56rem) {
   .page { padding: 0 0.5rem 1rem }

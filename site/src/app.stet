@@ -1,9 +1,12 @@
 import widgets/shortcuts { Command }
+import widgets/tabs
 import widgets/tooltips
+import ./state/playback { Scene }
 import ./state/workshop
+import ./views/life_scene { LifePanel, LifeStage }
+import ./views/plan_chart { PlanChart }
 import ./views/plan_panel { PlanPanel }
-import ./views/stage { Stage }
-import ./views/timeline { PlanChart }
+import ./views/plan_stage { PlanStage }
 
 type Shortcut = undo | redo | cancel
 
@@ -16,6 +19,7 @@ const commands = [
 var listener = shortcuts.Listener()
 
 fn hear_key(event: KeyEvent) {
+  if playback.scene != :plan { return }
   shortcut = @listener.press(event, commands) else return
   match shortcut {
     :undo => workshop.undo()
@@ -29,12 +33,41 @@ view Page() {
     <header class="masthead">
       <h1>"A Shell to Grow Into"</h1>
       <p>"Plan a nautilus. Will it float upright at every age?"</p>
+      <tabs.Tabs
+        id="scenes"
+        aria-label="Steps"
+        items={Scene.all}
+        selected={playback.scene}
+        on.select={playback.show(value)}
+      >
+        view label(scene) { {scene.label} }
+      </tabs.Tabs>
     </header>
-    <main class="bench">
-      <Stage/>
-      <PlanChart/>
-      <aside class="panel"><PlanPanel/></aside>
-    </main>
+    <main><tabs.Panel id="scenes" class="bench"><Bench/></tabs.Panel></main>
     <tooltips.Tooltips/>
   </div>
+}
+
+table next_step(scene: Scene) -> (Str, Scene) {
+  :plan => ("Hatch it", :life)
+  :life => ("Change the plan", :plan)
+}
+
+view Bench() {
+  match playback.scene {
+    :plan => { <PlanStage/> <PlanChart/> }
+    :life => <LifeStage/>
+  }
+  <aside class="panel">
+    match playback.scene {
+      :plan => <PlanPanel/>
+      :life => <LifePanel/>
+    }
+    // One button serves every scene, so that it keeps the keyboard's focus.
+    <footer>
+      <button class="primary" on.click={playback.show(next_step(playback.scene).1)}>
+        {next_step(playback.scene).0}
+      </button>
+    </footer>
+  </aside>
 }

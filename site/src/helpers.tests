@@ -1,4 +1,4 @@
-import test_tabs { BrowserTab, css }
+import test_tabs { BrowserTab, css, open_tab }
 import ./rules/vector { Vector }
 
 // A pixel of a canvas, written as it would be in CSS.
@@ -37,4 +37,12 @@ pub fn click_at(tab: BrowserTab, canvas: Str, place: Vector) {
   point(tab, canvas, place)
   tab.pointer_down()
   tab.pointer_up()
+}
+
+// Opens the first draft's life, paused in a month.
+pub fn open_at_month(month: Int) -> BrowserTab {
+  tab = open_tab("/")
+  tab.click("Hatch it")
+  tab.type("Age", "{month}")
+  tab
 }

@@ -29,8 +29,8 @@ fn draw_body(pen: Pen, camera: Camera, rear: F64, mouth: F64) {
   (back, front) = (camera.spot(rear, 0.5), camera.spot(mouth, 0.5))
   flesh = pen.create_linear_gradient(back.x, back.y, front.x, front.y)
   flesh.add_color_stop(0, "#a8504c")
-  flesh.add_color_stop(0.5, "#dd937c")
-  flesh.add_color_stop(0.95, skin)
+  flesh.add_color_stop(0.35, "#dd937c")
+  flesh.add_color_stop(0.72, skin)
   paint.follow(
     pen,
     curve(16, share => camera.spot(rear + 0.005, mix(0.02, 0.97, share)))

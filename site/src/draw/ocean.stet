@@ -1,7 +1,7 @@
 // The water behind the shell. `clock` is in seconds, and keeps things drifting.
 import browser
-import ../rules/vector { Vector }
-import ./paint { Pen, at, mix }
+import ../rules/vector { Vector, polar }
+import ./paint { Pen, at, curve, food_color, mix }
 
 pub fn draw_ocean(pen: Pen, size: Vector, depth: F64, clock: F64) {
   light = (-depth / 320.0).exp()
@@ -50,4 +50,35 @@ fn draw_snow(pen: Pen, size: Vector, depth: F64, clock: F64) {
 // A number from 0 to 1 that looks random, but is the same in every frame.
 fn scatter(index: Int, stream: Int) -> F64 {
   ((F64(index) * 12.9898 + F64(stream) * 78.233).sin() * 43758.5453).floor_mod(1.0)
+}
+
+// The sea floor rises into view as a sinking animal nears it. `clearance` is in meters.
+pub fn draw_floor(pen: Pen, size: Vector, clearance: F64) {
+  top = size.y * (0.84 + clearance / 600.0)
+  ridge = curve(
+    40,
+    share => at(share * size.x, top + 9.0 * (share * 11.0).sin() + 4.0 * (share * 29.0).sin()),
+  )
+  paint.shape(pen, ridge + [at(size.x, size.y * 2.0), at(0.0, size.y * 2.0)], "#1d2730")
+}
+
+pub fn draw_shrimp(pen: Pen, center: Vector, size: F64, clock: F64) {
+  curl = 0.42 + 0.05 * (clock * 4.0).sin()
+  spine = curve(9, share => center + at(0.0, size * 0.4) + polar(size * 0.8, 0.58 + share * curl))
+  for step, joint in spine {
+    paint.dot(pen, joint, size * (0.32 - F64(step) * 0.024), food_color)
+    if step < 6 {
+      paint.line(
+        pen,
+        [joint, joint + polar(size * 0.7, 0.22 + 0.04 * (clock * 9.0 + F64(step)).sin())],
+        food_color,
+      )
+    }
+  }
+
+  for turns in [0.52, 0.6] {
+    paint.line(pen, [spine[0], spine[0] + polar(size * 1.1, turns)], food_color)
+  }
+
+  paint.dot(pen, spine[0], size * 0.09, paint.ink)
 }

@@ -15,8 +15,22 @@ const font = "12px 'Helvetica Neue', Arial, sans-serif"
 
 pub fn at(x: F64, y: F64) -> Vector { Vector { x, y } }
 
+// Redraws a canvas in every frame. `draw` is given its size, and a clock in seconds for motion that
+// is only decoration. That clock stands still for someone who has asked for less motion.
+pub fn animate(canvas: HTMLCanvasElement, draw: fn(Pen, Vector, F64)) {
+  pen = canvas.get_context("2d") else return
+  var clock = 0.0
+  loop {
+    size = fit(canvas, pen)
+    pen.clear_rect(0, 0, size.x, size.y)
+    draw(pen, size, clock)
+    frame = await Window.next_frame()
+    if not Window.matches_media("(prefers-reduced-motion: reduce)") { clock = frame / 1000.0 }
+  }
+}
+
 // Gives a canvas one pixel for each of the screen's, and returns its size in CSS pixels.
-pub fn fit(canvas: HTMLCanvasElement, pen: Pen) -> Vector {
+fn fit(canvas: HTMLCanvasElement, pen: Pen) -> Vector {
   size = at(F64(canvas.client_width), F64(canvas.client_height))
   ratio = window.device_pixel_ratio
   (width, height) = ((size.x * ratio).to_int_clamped(), (size.y * ratio).to_int_clamped())

@@ -8,9 +8,14 @@ import ./paint { Pen, curve, ink, ivory, mix }
 const water_color = "#1f7f9c"
 const flood_color = "#5a2a44"
 
-pub fn draw_shell(pen: Pen, camera: Camera, chambers: [Chamber], mouth: F64) {
+// A living shell has water between its newest wall and `rear`, the back of the body.
+pub fn draw_shell(pen: Pen, camera: Camera, chambers: [Chamber], mouth: F64, rear: F64? = none) {
   sealed_to = chambers.last()?.room.to else 0.0
   draw_pearl(pen, camera, sealed_to, mouth)
+  if rear is some(back) {
+    paint.shape(pen, camera.outline(sealed_to, back + 0.006), water_color)
+  }
+
   for chamber in chambers {
     draw_pearl(pen, camera, chamber.room.from, chamber.room.to)
     if chamber.gas < 1.0 { draw_water(pen, camera, chamber) }

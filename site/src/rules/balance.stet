@@ -14,6 +14,7 @@ const wall_fullness = 2.0
 pub const head_lead = 0.125
 
 pub data Balance { weight: F64, lift: F64, weight_center: Vector, lift_center: Vector }
+pub Balance is vector
 
 pub fn Balance.of(shell: Shell, time: F64) -> Balance {
   (weight, lift) = (weigh(shell, time), shell.lift())

@@ -1,4 +1,4 @@
-// The large picture.
+// The planned shell at full size, on which walls can be added and dragged.
 import browser
 import icons { Icon }
 import ../draw/animal { draw_animal }
@@ -21,20 +21,6 @@ var hovered: Target? = none
 live planned = planned_chambers(workshop.plan)
 live is_full = workshop.plan.walls.size == most_walls
 
-fn animate(canvas: HTMLCanvasElement) {
-  pen = canvas.get_context("2d") else return
-  loop {
-    now = await Window.next_frame()
-    clock = if Window.matches_media("(prefers-reduced-motion: reduce)") {
-      0.0
-    } else {
-      now / 1000.0
-    }
-
-    draw_plan(pen, paint.fit(canvas, pen), clock)
-  }
-}
-
 fn plan_camera(coil: Coil, size: Vector) -> Camera {
   // The shell sits a little to the left, to leave room for the arms.
   Camera.portrait(coil, at(size.x - min(size.x * 0.17, size.y * 0.24), size.y), at(16.0, 40.0))
@@ -43,7 +29,7 @@ fn plan_camera(coil: Coil, size: Vector) -> Camera {
 fn draw_plan(pen: Pen, size: Vector, clock: F64) {
   camera = plan_camera(workshop.plan.coil, size)
   draw_ocean(pen, size, F64(workshop.sea.food_depth(0)), clock)
-  draw_shell(pen, camera, @planned, adult_turns)
+  draw_shell(pen, camera, @planned, adult_turns, rear: camera.coil.rear_at(F64(last_month)))
   draw_animal(pen, camera, F64(last_month), clock)
   draw_safe_depths(pen, camera, @planned)
   draw_wall(pen, camera, @planned[workshop.selected].room, paint.highlight)
@@ -92,7 +78,7 @@ fn drag(event: PointerEvent) {
   }
 }
 
-pub view Stage() {
+pub view PlanStage() {
   <div class="stage">
     <canvas
       id="stage"
@@ -100,7 +86,7 @@ pub view Stage() {
       class.over-gap={@hovered is some(:gap(_))}
       role="img"
       aria-label="The planned shell, with {@planned.size} chambers"
-      on.mount={await animate(element)}
+      on.mount={await paint.animate(element, draw_plan)}
       on.pointerdown={press(event)}
       on.pointermove={drag(event)}
       on.pointerup={workshop.release(event)}

@@ -1,7 +1,7 @@
-// The chart under the large picture.
+// The chart on which walls are moved and thickened.
 import browser
 import ../draw/chart { draw_plan_chart, plan_lane }
-import ../draw/paint { at }
+import ../draw/paint { Pen, at }
 import ../rules/age { nearest_month }
 import ../rules/plan { meters_per_thickness, thickest, thinnest }
 import ../rules/vector { Vector }
@@ -9,14 +9,8 @@ import ../state/workshop { Target }
 
 const grab_distance = 9.0
 
-fn keep_drawn(canvas: HTMLCanvasElement) {
-  pen = canvas.get_context("2d") else return
-  loop {
-    size = paint.fit(canvas, pen)
-    pen.clear_rect(0, 0, size.x, size.y)
-    draw_plan_chart(pen, size, workshop.plan, workshop.sea, workshop.selected)
-    _ = await Window.next_frame()
-  }
+fn draw(pen: Pen, size: Vector, _clock: F64) {
+  draw_plan_chart(pen, size, workshop.plan, workshop.sea, workshop.selected)
 }
 
 fn target_under(event: PointerEvent) -> Target? {
@@ -63,7 +57,7 @@ pub view PlanChart() {
       class.over-wall={@is_over_wall}
       role="img"
       aria-label="Each wall's safe depth, by age"
-      on.mount={await keep_drawn(element)}
+      on.mount={await paint.animate(element, draw)}
       on.pointerdown={press(event)}
       on.pointermove={drag(event)}
       on.pointerup={workshop.release(event)}

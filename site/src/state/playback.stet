@@ -1,0 +1,69 @@
+// The life that was last grown, and how far through it the person has got.
+import ../rules/age { Month, first_month, last_month, nearest_month }
+import ../rules/life { Life }
+import ./workshop
+
+pub table Scene | label: Str {
+  plan          | "Plan"
+  life          | "Life"
+}
+
+pub table Speed | label: Str | months_a_second: F64 {
+  slow          | "Slow"     | 2.0
+  steady        | "Steady"   | 7.0
+  fast          | "Fast"     | 24.0
+}
+
+pub var scene = Scene.plan
+pub var life = Life(workshop.plan, workshop.sea)
+pub var time = F64(first_month)
+pub var is_playing = false
+pub var speed = Speed.steady
+
+pub live month: Month = nearest_month(@time.floor())
+pub live now = @life.at(@month)
+
+pub fn show(next: Scene) {
+  if next == @scene { return }
+  if @scene == :plan {
+    workshop.settle()
+    @life = Life(workshop.plan, workshop.sea)
+  }
+
+  @scene = next
+  @is_playing = next == :life
+  @time = F64(if next == :life { first_month } else { last_month })
+}
+
+// Stops at one month of the life.
+pub fn visit(month: Int) {
+  show(:life)
+  @is_playing = false
+  @time = F64(month.clamp(first_month, last_month))
+}
+
+pub fn toggle_play() {
+  if @month == last_month { @time = F64(first_month) }
+  @is_playing = not @is_playing
+}
+
+pub fn set_speed(next: Speed) { @speed = next }
+
+task play {
+  run while @is_playing
+
+  var last_frame = await Window.next_frame()
+  while @month < last_month {
+    frame = await Window.next_frame()
+
+    // A hidden tab gets no frames, so a long gap counts as a short one.
+    seconds = min(frame - last_frame, 250.0) / 1000.0
+    last_frame = frame
+
+    // Nothing can go wrong in the egg, so that passes more quickly.
+    haste = if @month < 0 { 2.0 } else { 1.0 }
+    @time = min(@time + seconds * haste * @speed.months_a_second, F64(last_month))
+  }
+
+  @is_playing = false
+}

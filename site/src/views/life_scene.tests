@@ -1,0 +1,53 @@
+import test_tabs { BrowserTab, css, open_tab, wait }
+import ../helpers { open_at_month }
+
+with test_tabs
+
+fn age(tab: BrowserTab) -> Int {
+  tab.value("Age").to_int() else panic("the age isn't a number")
+}
+
+test "the animal grows at the chosen speed, and waits while it's paused" {
+  tab = open_tab("/")
+  tab.set_frame_rate(5)
+  tab.click("Hatch it")
+  expect tab.texts(css(".age")) == ["in the egg"]
+  wait(3s)
+  tab.click("Pause")
+  paused_at = age(tab)
+  expect 2 <= paused_at <= 7
+  wait(2s)
+  expect age(tab) == paused_at
+  tab.click("Fast")
+  tab.click("Play")
+  wait(2s)
+  expect 40 <= age(tab) - paused_at <= 49
+}
+
+test "a chamber is added in the month of its wall" {
+  tab = open_at_month(26)
+  expect tab.texts(css(".figure"))[3] == "5 sealed, 0 cracked"
+  tab.type("Age", "27")
+  expect tab.texts(css(".figure"))[3] == "6 sealed, 0 cracked"
+}
+
+test "the thin wall holds above the depth that's shown for it, and cracks below it" {
+  // The food goes from 330 m in month 72 to 430 m in month 108.
+  tab = open_at_month(79)
+  expect tab.texts(css(".figure"))[1] == "349 m"
+  expect tab.is_visible("Its weakest sound wall is safe to 350 m.")
+  expect tab.texts(css(".pill")) == ["Afloat and feeding"]
+  tab.type("Age", "80")
+  expect tab.texts(css(".cracked .figure")) == ["352 m"] and tab.texts(css(".pill")) == ["Crack!"]
+  expect tab.is_visible("Its weakest sound wall is safe to 550 m.")
+  expect tab.texts(css(".figure"))[3] == "10 sealed, 1 cracked"
+}
+
+test "Undo's keys leave the plan alone while it's being lived" {
+  tab = open_tab("/")
+  tab.type("Widening", "40")
+  tab.click("Hatch it")
+  tab.press("ctrl+z")
+  tab.click("Plan")
+  expect tab.value("Widening") == "40"
+}
