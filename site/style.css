@@ -69,6 +69,7 @@ h1, h2, h3, p { margin: 0 }
 .chart .editable { touch-action: none }
 .editable, .over-gap { cursor: copy }
 .over-wall { cursor: grab }
+.scrubbable { cursor: ew-resize }
 
 /* The side panel */
 .panel { grid-area: panel; display: flex; flex-direction: column; gap: 0.85rem; padding: 1rem 1rem 0; overflow-y: auto }

@@ -3,6 +3,7 @@ import widgets/tabs
 import widgets/tooltips
 import ./state/playback { Scene }
 import ./state/workshop
+import ./views/life_record { LifeRecord }
 import ./views/life_scene { LifePanel, LifeStage }
 import ./views/plan_chart { PlanChart }
 import ./views/plan_panel { PlanPanel }
@@ -55,9 +56,10 @@ table next_step(scene: Scene) -> (Str, Scene) {
 
 view Bench() {
   match playback.scene {
-    :plan => { <PlanStage/> <PlanChart/> }
+    :plan => <PlanStage/>
     :life => <LifeStage/>
   }
+  if playback.scene == :plan { <PlanChart/> } else { <LifeRecord/> }
   <aside class="panel">
     match playback.scene {
       :plan => <PlanPanel/>

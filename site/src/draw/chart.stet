@@ -23,8 +23,8 @@ pub fn Lane.y(self, value: Int) -> F64 {
 
 pub fn Lane.point(self, month: Int, value: Int) -> Vector { at(@x(F64(month)), @y(value)) }
 
-pub fn Lane.time_at(self, x: F64) -> F64 {
-  mix(F64(first_month), F64(last_month), (x - left_margin) / (@width - left_margin - right_margin))
+pub fn time_at(x: F64, width: F64) -> F64 {
+  mix(F64(first_month), F64(last_month), (x - left_margin) / (width - left_margin - right_margin))
 }
 
 pub fn Lane.value_at(self, y: F64) -> F64 {

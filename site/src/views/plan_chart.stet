@@ -1,6 +1,6 @@
 // The chart on which walls are moved and thickened.
 import browser
-import ../draw/chart { draw_plan_chart, plan_lane }
+import ../draw/chart { draw_plan_chart, plan_lane, time_at }
 import ../draw/paint { Pen, at }
 import ../rules/age { nearest_month }
 import ../rules/plan { meters_per_thickness, thickest, thinnest }
@@ -18,7 +18,7 @@ fn target_under(event: PointerEvent) -> Target? {
   distances = workshop.plan.walls.map(wall => (lane.x(F64(wall.month)) - event.x).abs())
   least = try distances.min()
   if least <= grab_distance { return :wall(try distances.find(least)) }
-  month = nearest_month(lane.time_at(event.x))
+  month = nearest_month(time_at(event.x, event.width))
   if (lane.x(F64(month)) - event.x).abs() <= grab_distance { :gap(month) } else { none }
 }
 
@@ -39,7 +39,7 @@ pub view PlanChart() {
     if workshop.holder != event.id { return }
     lane = plan_lane(at(event.width, event.height))
     thickness = lane.value_at(event.y + @offset.y) / F64(meters_per_thickness)
-    workshop.move_wall(nearest_month(lane.time_at(event.x + @offset.x)))
+    workshop.move_wall(nearest_month(time_at(event.x + @offset.x, event.width)))
     workshop.set_thickness(thickness.round().to_int_clamped(thinnest, thickest))
   }
 

@@ -1,0 +1,30 @@
+import test_tabs { BrowserTab, css }
+import ../helpers { canvas_size, color, on_chart, open_at_month, point, pull }
+
+with test_tabs
+
+// The color in a month, at a share of the way down the chart.
+fn color_in(tab: BrowserTab, month: Int, share: F64, below: F64 = 0.0) -> Text {
+  y = (canvas_size(tab, "#chart").y - 26.0) * share + below
+  color(tab, "#chart", Vector { x: on_chart(tab, month, 0).x, y })
+}
+
+test "each trouble is a dot at its age and its value, once that age is reached" {
+  tab = open_at_month(144)
+
+  // It cracked at 352 m of 670, had 94% lift on a scale from 100 to 80, and tilted 16° of 20.
+  cracked = 352.0 / 670.0
+  expect color_in(tab, 80, 0.36 * cracked, below: 8.0 * (1.0 - cracked)) == "#ff5d6c"
+  expect color_in(tab, 84, 0.45 + 0.15 * 6.0 / 20.0) == "#a58bff"
+  expect color_in(tab, 73, 0.69 + 0.31 * 4.0 / 40.0) == "#ffc53d"
+  tab.type("Age", "78")
+  expect color_in(tab, 84, 0.45 + 0.15 * 6.0 / 20.0) == "#000000"
+}
+
+test "dragging along the chart visits each age, until it's let go" {
+  tab = open_at_month(0)
+  pull(tab, "#chart", on_chart(tab, 10, 500), on_chart(tab, 41, 500))
+  tab.pointer_up()
+  point(tab, "#chart", on_chart(tab, 100, 500))
+  expect tab.texts(css(".age")) == ["3 yr 5 mo"]
+}
