@@ -74,7 +74,7 @@ h1, h2, h3, p { margin: 0 }
 /* The side panel */
 .panel { grid-area: panel; display: flex; flex-direction: column; gap: 0.85rem; padding: 1rem 1rem 0; overflow-y: auto }
 .panel section { display: grid; gap: 0.35rem }
-.panel h2 { font-size: 1.2rem; font-weight: 400; letter-spacing: 0 }
+.panel h2 { font: 1.3rem var(--font-heading); letter-spacing: 0 }
 .panel h2 small { margin-left: 0.4rem; font: 0.8rem var(--font-sans); color: var(--muted-foreground) }
 .note { font-size: 0.82rem; line-height: 1.4; color: var(--tone, var(--muted-foreground)) }
 .seas { display: flex; width: 100% }
@@ -99,6 +99,13 @@ h1, h2, h3, p { margin: 0 }
 .gauges dd { margin: 0 }
 .figure { text-align: right; font: 1.35rem var(--font-heading); color: var(--tone, inherit) }
 .detail { grid-column: 1 / -1; min-height: 2lh; font-size: 0.82rem; color: var(--muted-foreground) }
+
+.verdict h2 { font-size: 1.7rem; font-style: italic; color: var(--tone, inherit) }
+.finding { padding-top: 0.8rem; border-top: 1px solid var(--border); font-size: 0.87rem }
+.finding h3 { font: 1.2rem var(--font-heading); color: var(--tone) }
+.ages { display: flex; flex-wrap: wrap; gap: 0.3rem; margin-top: 0.2rem }
+.ages button { width: auto; cursor: pointer }
+.ages button:hover { background: var(--tone); color: var(--background) }
 
 @media (max-width: 56rem) {
   .page { padding: 0 0.5rem 1rem }

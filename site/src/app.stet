@@ -3,6 +3,7 @@ import widgets/tabs
 import widgets/tooltips
 import ./state/playback { Scene }
 import ./state/workshop
+import ./views/cutaway_scene { CutawayStage, ReportPanel }
 import ./views/life_record { LifeRecord }
 import ./views/life_scene { LifePanel, LifeStage }
 import ./views/plan_chart { PlanChart }
@@ -50,20 +51,23 @@ view Page() {
 }
 
 table next_step(scene: Scene) -> (Str, Scene) {
-  :plan => ("Hatch it", :life)
-  :life => ("Change the plan", :plan)
+  :plan    => ("Hatch it", :life)
+  :life    => ("Skip to the cutaway", :cutaway)
+  :cutaway => ("Change the plan", :plan)
 }
 
 view Bench() {
   match playback.scene {
     :plan => <PlanStage/>
     :life => <LifeStage/>
+    :cutaway => <CutawayStage/>
   }
   if playback.scene == :plan { <PlanChart/> } else { <LifeRecord/> }
   <aside class="panel">
     match playback.scene {
       :plan => <PlanPanel/>
       :life => <LifePanel/>
+      :cutaway => <ReportPanel/>
     }
     // One button serves every scene, so that it keeps the keyboard's focus.
     <footer>

@@ -74,7 +74,8 @@ fn draw_face(pen: Pen) {
   pen.move_to(-0.33, -0.33)
   pen.line_to(0.38, -0.46)
   pen.bezier_curve_to(0.56, -0.3, 0.58, -0.1, 0.68, 0.05)
-  pen.quadratic_curve_to(-0.1, 0.45, -0.33, -0.33)
+  pen.line_to(0.42, 0.27)
+  pen.quadratic_curve_to(-0.1, 0.2, -0.33, -0.33)
   pen.fill_style = skin
   pen.fill()
 }

@@ -94,17 +94,17 @@ fn band(pen: Pen, camera: Camera, from: F64, to: F64, inner: F64, outer: F64, co
 }
 
 // Writes each wall's safe depth in the chamber behind it, if there's room.
-pub fn draw_safe_depths(pen: Pen, camera: Camera, chambers: [Chamber]) {
+pub fn draw_safe_depths(pen: Pen, camera: Camera, chambers: [Chamber], across: F64 = 0.6) {
   for chamber in chambers {
     room = chamber.room
-    length = (camera.spot(room.to, 0.72) - camera.spot(room.from, 0.72)).length()
-    if length < 46.0 or camera.width(room.from) < 66.0 { continue }
-    color = if chamber.gas < 0.5 { ivory } else { ink }
+    length = (camera.spot(room.to, across) - camera.spot(room.from, across)).length()
+    if length < 40.0 or camera.width(room.from) < 52.0 { continue }
+    place = camera.spot(mix(room.from, room.to, 0.5), across)
     paint.label(
       pen,
       "{room.wall.safe_depth()} m",
-      camera.spot(mix(room.from, room.to, 0.5), 0.68),
-      color,
+      place,
+      if chamber.gas < 0.5 { ivory } else { ink },
     )
   }
 }

@@ -6,6 +6,7 @@ import ./workshop
 pub table Scene | label: Str {
   plan          | "Plan"
   life          | "Life"
+  cutaway       | "Cutaway"
 }
 
 pub table Speed | label: Str | months_a_second: F64 {
@@ -65,5 +66,5 @@ task play {
     @time = min(@time + seconds * haste * @speed.months_a_second, F64(last_month))
   }
 
-  @is_playing = false
+  show(:cutaway)
 }

@@ -45,6 +45,7 @@ pub view LifePanel() {
     <h2>"Growing up"</h2>
     <input
       type="range"
+      id="age"
       aria-label="Age"
       aria-valuetext={age_text(playback.month)}
       min={first_month}

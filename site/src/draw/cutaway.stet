@@ -1,0 +1,105 @@
+// The finished shell. A shell grows at its lip, so each stretch of its rim belongs to one age, and
+// that's where the troubles of that age are marked.
+import browser
+import ../rules/age { last_month }
+import ../rules/coil { Coil, adult_turns, mouth_at }
+import ../rules/life { Life }
+import ../rules/report { Finding, Spell, Trouble }
+import ../rules/vector { Vector }
+import ./camera { Camera }
+import ./paint { Pen, at, ink, ivory }
+import ./shell_picture { draw_safe_depths, draw_shell }
+
+const callouts_per_trouble = 3
+const callout_width = 170.0
+
+// Each trouble has its own track, this far across the tube, so that none hides another.
+table track(trouble: Trouble) -> F64 {
+  :tipped  => 0.88
+  :sank    => 0.74
+  :cracked => 0.58
+}
+
+pub fn cutaway_camera(coil: Coil, size: Vector) -> Camera {
+  Camera.portrait(coil, size, at(if has_callouts(size) { callout_width } else { 22.0 }, 40.0))
+}
+
+fn has_callouts(size: Vector) -> Bool { size.x >= 680.0 }
+
+pub fn draw_cutaway(pen: Pen, size: Vector, life: Life, findings: [Finding]) {
+  camera = cutaway_camera(life.plan.coil, size)
+  chambers = life.at(last_month).shell.chambers
+  draw_backdrop(pen, size)
+  draw_shell(pen, camera, chambers, adult_turns)
+  if has_callouts(size) { draw_callouts(pen, size, callouts(camera, findings)) }
+  for finding in findings {
+    for spell in finding.spells { draw_mark(pen, camera, finding.trouble, spell) }
+  }
+
+  draw_safe_depths(pen, camera, chambers, across: 0.42)
+  draw_birthdays(pen, camera)
+}
+
+fn draw_backdrop(pen: Pen, size: Vector) {
+  middle = size / 2.0
+  glow = pen.create_radial_gradient(middle.x, middle.y, 0, middle.x, middle.y, middle.length())
+  glow.add_color_stop(0, "#1b3c4e")
+  glow.add_color_stop(1, "#06141f")
+  pen.fill_style = glow
+  pen.fill_rect(0, 0, size.x, size.y)
+}
+
+fn draw_mark(pen: Pen, camera: Camera, trouble: Trouble, spell: Spell) {
+  (from, to) = (mouth_at(F64(spell.from) - 0.2), mouth_at(F64(spell.to)))
+  points = camera.along(from, to, track(trouble))
+  width = (camera.width(from) * 0.11).clamp(3.5, 7.0)
+  paint.line(pen, points, ink, width + 3.0)
+  paint.line(pen, points, trouble.color, width)
+}
+
+fn draw_birthdays(pen: Pen, camera: Camera) {
+  for year in 1..=last_month / 12 {
+    turns = mouth_at(F64(year * 12))
+    if camera.coil.radius(turns) * camera.scale < 40.0 { continue }
+    place = camera.spot(turns, 1.0)
+    outward = (place - camera.axis) / (place - camera.axis).length()
+    paint.dot(pen, place + outward * 5.0, 10.0, ivory)
+    paint.label(pen, "{year}", place + outward * 5.0, ink)
+  }
+}
+
+data Callout { trouble: Trouble, spell: Spell, anchor: Vector }
+
+// Only the longest spells are named here, since there can be dozens. The report lists them all.
+fn callouts(camera: Camera, findings: [Finding]) -> List<Callout> {
+  var all = List<Callout>()
+  for finding in findings {
+    var longest = finding.spells.sorted_by(spell => spell.from - spell.to)
+    longest.truncate(callouts_per_trouble)
+    for spell in longest {
+      anchor = camera.spot(mouth_at(F64(spell.from + spell.to) / 2.0), track(finding.trouble))
+      all.push(Callout { trouble: finding.trouble, spell, anchor })
+    }
+  }
+
+  all.sorted_by(callout => callout.anchor.x)
+}
+
+// Takes the callouts in order from left to right, and puts half of them on each side.
+fn draw_callouts(pen: Pen, size: Vector, all: [Callout]) {
+  draw_column(pen, size, all[..all.size / 2], -1.0)
+  draw_column(pen, size, all[all.size / 2..], 1.0)
+}
+
+fn draw_column(pen: Pen, size: Vector, column: [Callout], side: F64) {
+  x = size.x / 2.0 + side * min(size.x / 2.0 - callout_width + 16.0, size.y * 0.62)
+  align: CanvasTextAlign = if side < 0.0 { :right } else { :left }
+  for row, callout in column.sorted_by(it => it.anchor.y) {
+    end = at(x, size.y * (0.1 + 0.7 * (F64(row) + 0.5) / F64(column.size)))
+    color = callout.trouble.color
+    leader = [callout.anchor, end - at(side * 24.0, 0.0), end]
+    paint.line(pen, leader, color)
+    paint.label(pen, callout.trouble.label, end + at(side * 8.0, -8.0), color, align)
+    paint.label(pen, callout.spell.ages(), end + at(side * 8.0, 8.0), ivory, align)
+  }
+}

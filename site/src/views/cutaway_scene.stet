@@ -1,0 +1,60 @@
+// The finished shell, and the report on its life.
+import browser
+import ../draw/cutaway { draw_cutaway }
+import ../draw/paint { Pen }
+import ../rules/report { Finding, findings }
+import ../rules/vector { Vector }
+import ../state/playback
+
+live found = findings(playback.life)
+
+fn draw(pen: Pen, size: Vector, _clock: F64) { draw_cutaway(pen, size, playback.life, @found) }
+
+pub view CutawayStage() {
+  <div class="stage">
+    <canvas
+      id="stage"
+      role="img"
+      aria-label="The finished shell, with its troubles marked"
+      on.mount={await paint.animate(element, draw)}
+    ></canvas>
+    <p class="corner bottom-left note">"The numbers show where its lip was on each birthday."</p>
+  </div>
+}
+
+pub view ReportPanel() {
+  <section class="verdict">
+    <p class="note">{playback.life.sea.title}</p>
+    if @found.is_empty() {
+      <h2 class="food">"Upright at every age"</h2>
+      <p>
+        "In twelve years it never sank, cracked or lost its food. Could it manage with fewer walls, or in another sea?"
+      </p>
+    } else {
+      <h2>"A life that left its marks"</h2>
+      <p class="note">"Choose an age to go back to it."</p>
+    }
+  </section>
+  for finding in @found { <FindingCard finding={finding}/> }
+}
+
+view FindingCard(finding: Finding) {
+  <section class="finding {finding.trouble.name}">
+    <h3>{finding.summary}</h3>
+    <p>{finding.advice}</p>
+    <div class="ages">
+      for spell in finding.spells {
+        <button
+          class="plain pill"
+          aria-label="{finding.trouble.label} at {spell.ages()}"
+          on.click={
+            playback.visit(spell.from)
+            Window.focus("age")
+          }
+        >
+          {spell.ages()}
+        </button>
+      }
+    </div>
+  </section>
+}

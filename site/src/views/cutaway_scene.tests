@@ -1,0 +1,56 @@
+import test_tabs { BrowserTab, css, open_tab, wait }
+import ../draw/cutaway { cutaway_camera }
+import ../helpers { canvas_size, color, open_at_month }
+import ../rules/coil { Coil }
+
+with test_tabs
+
+// The color of the first draft's shell where its lip was in a month, a share of the way across.
+fn color_at_age(tab: BrowserTab, month: Int, share: F64) -> Text {
+  camera = cutaway_camera(Coil { widening: 28, tightness: 100 }, canvas_size(tab, "#stage"))
+  color(tab, "#stage", camera.spot(1.5 + (F64(month) - 0.1) / 72.0, share))
+}
+
+test "a life ends in the cutaway, which lists the ages of each trouble" {
+  tab = open_at_month(140)
+  tab.set_frame_rate(5)
+  tab.click("Play")
+  wait(2s)
+  expect tab.texts(css("h3"))
+    == ["Sank for 3 months", "Cracked 1 chamber", "Tipped from its food for 48 months"]
+  expect tab.texts(css(".sank .pill")) == ["3 mo", "1 yr 3 mo", "7 yr"]
+  expect tab.texts(css(".cracked .pill")) == ["6 yr 8 mo"]
+  expect tab.texts(css(".tipped .pill"))
+    == ["6 yr 1 mo to 6 yr 2 mo", "7 yr 11 mo to 8 yr 2 mo", "8 yr 7 mo to 12 yr"]
+}
+
+test "the shell is marked at those ages, and not between them" {
+  tab = open_tab("/")
+  tab.click("Cutaway")
+  expect color_at_age(tab, 84, 0.74) == "#a58bff" and color_at_age(tab, 87, 0.74) != "#a58bff"
+  expect color_at_age(tab, 80, 0.58) == "#ff5d6c" and color_at_age(tab, 84, 0.58) != "#ff5d6c"
+  for month in [95, 98, 103, 144] { expect color_at_age(tab, month, 0.88) == "#ffc53d" }
+  for month in [93, 100, 101] { expect color_at_age(tab, month, 0.88) != "#ffc53d" }
+}
+
+test "an age in the report leads back to that moment" {
+  tab = open_tab("/")
+  tab.click("Cutaway")
+  tab.click("Sank at 7 yr")
+  expect tab.texts(css(".age")) == ["7 yr"] and tab.texts(css(".pill")) == ["Sinking"]
+  expect tab.is_focused("Age")
+
+  // The food is at 363 m, and one percent too little lift costs another 10.
+  expect tab.texts(css(".figure"))[..3] == ["94% of its weight", "373 m", "14° up"]
+}
+
+test "following the advice gives a life with no marks" {
+  tab = open_tab("/")
+  tab.click("Cutaway")
+  tab.click("Change the plan")
+  tab.type("Widening", "30")
+  tab.type("How many", "26")
+  tab.click("Hatch it")
+  tab.click("Skip to the cutaway")
+  expect tab.is_visible("Upright at every age") and tab.count(css(".finding")) == 0
+}
