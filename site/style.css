@@ -107,6 +107,10 @@ h1, h2, h3, p { margin: 0 }
 .ages button { width: auto; cursor: pointer }
 .ages button:hover { background: var(--tone); color: var(--background) }
 
+.chambers { width: 46rem; max-width: calc(100vw - 1rem) }
+.chambers header { display: flex; align-items: center; justify-content: space-between }
+.chambers h2 { font: 1.5rem var(--font-heading) }
+
 @media (max-width: 56rem) {
   .page { padding: 0 0.5rem 1rem }
   .masthead { padding: 0.6rem 0.25rem }

@@ -1,5 +1,6 @@
 import widgets/shortcuts { Command }
 import widgets/tabs
+import widgets/toasts
 import widgets/tooltips
 import ./state/playback { Scene }
 import ./state/workshop
@@ -47,6 +48,7 @@ view Page() {
     </header>
     <main><tabs.Panel id="scenes" class="bench"><Bench/></tabs.Panel></main>
     <tooltips.Tooltips/>
+    <toasts.ToastList/>
   </div>
 }
 

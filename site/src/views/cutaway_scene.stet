@@ -1,16 +1,31 @@
 // The finished shell, and the report on its life.
 import browser
+import widgets/toasts
 import ../draw/cutaway { draw_cutaway }
 import ../draw/paint { Pen }
 import ../rules/report { Finding, findings }
 import ../rules/vector { Vector }
 import ../state/playback
+import ./chamber_table { ChamberTable }
 
 live found = findings(playback.life)
 
 fn draw(pen: Pen, size: Vector, _clock: F64) { draw_cutaway(pen, size, playback.life, @found) }
 
+action save_picture() {
+  skip if running
+
+  canvas = document.element("canvas#stage")
+  if await canvas.blob("image/png") is some(picture) {
+    Files.download(File([picture], "shell.png"))
+  } else {
+    toasts.show("This browser couldn't make the picture.", kind: :error)
+  }
+}
+
 pub view CutawayStage() {
+  var shows_table = false
+
   <div class="stage">
     <canvas
       id="stage"
@@ -18,6 +33,11 @@ pub view CutawayStage() {
       aria-label="The finished shell, with its troubles marked"
       on.mount={await paint.animate(element, draw)}
     ></canvas>
+    <div class="corner top-right">
+      <button class="ghost small" on.click={@shows_table = true}>"Every chamber"</button>
+      <button class="ghost small" on.click={save_picture()}>"Save picture"</button>
+    </div>
+    if @shows_table { <ChamberTable on.close={@shows_table = false}/> }
     <p class="corner bottom-left note">"The numbers show where its lip was on each birthday."</p>
   </div>
 }

@@ -1,4 +1,4 @@
-import test_tabs { BrowserTab, css, open_tab, wait }
+import test_tabs { BrowserTab, becomes_true, css, open_tab, wait }
 import ../draw/cutaway { cutaway_camera }
 import ../helpers { canvas_size, color, open_at_month }
 import ../rules/coil { Coil }
@@ -53,4 +53,25 @@ test "following the advice gives a life with no marks" {
   tab.click("Hatch it")
   tab.click("Skip to the cutaway")
   expect tab.is_visible("Upright at every age") and tab.count(css(".finding")) == 0
+}
+
+test "the table gives each chamber's wall and its fate" {
+  tab = open_tab("/")
+  tab.click("Cutaway")
+  tab.click("Every chamber")
+  rows = tab.texts(css("tbody tr")).filter(row => not row.is_empty())
+
+  // The seventh wall spans from 3.36 mm to 15.44 mm, and is 1.4% as thick as that.
+  expect rows[6] == "7 3 yr 3 mo 0.169 mm 350 m Cracked at 352 m, aged 6 yr 8 mo"
+  expect rows[0] == "1 in the egg 0.097 mm 550 m 100% drained"
+  tab.press("escape")
+  expect tab.count(css("dialog")) == 0
+}
+
+test "the cutaway can be saved as a picture" {
+  tab = open_tab("/")
+  tab.click("Cutaway")
+  tab.click("Save picture")
+  expect becomes_true(5s, () => tab.downloads().size == 1)
+  expect tab.downloads()[0].name == "shell.png" and tab.downloads()[0].body[1..].starts_with("PNG")
 }
