@@ -92,6 +92,7 @@ h1, h2, h3, p { margin: 0 }
 .panel footer { position: sticky; bottom: 0; display: grid; margin-top: auto; padding: 0.5rem 0 1rem; background: var(--card) }
 .panel footer button { min-height: 2.75rem; font-size: 1rem }
 
+/* The gauges */
 .transport { display: flex; justify-content: space-between; gap: 0.5rem }
 .transport > button { width: 6rem }
 .gauges { display: block; margin: 0 }
@@ -100,6 +101,7 @@ h1, h2, h3, p { margin: 0 }
 .figure { text-align: right; font: 1.35rem var(--font-heading); color: var(--tone, inherit) }
 .detail { grid-column: 1 / -1; min-height: 2lh; font-size: 0.82rem; color: var(--muted-foreground) }
 
+/* The report */
 .verdict h2 { font-size: 1.7rem; font-style: italic; color: var(--tone, inherit) }
 .finding { padding-top: 0.8rem; border-top: 1px solid var(--border); font-size: 0.87rem }
 .finding h3 { font: 1.2rem var(--font-heading); color: var(--tone) }
@@ -107,14 +109,24 @@ h1, h2, h3, p { margin: 0 }
 .ages button { width: auto; cursor: pointer }
 .ages button:hover { background: var(--tone); color: var(--background) }
 
-.chambers { width: 46rem; max-width: calc(100vw - 1rem) }
+.fate { color: var(--tone, inherit) }
+.chambers { width: 50rem; max-width: calc(100vw - 1rem) }
 .chambers header { display: flex; align-items: center; justify-content: space-between }
 .chambers h2 { font: 1.5rem var(--font-heading) }
 
 @media (max-width: 56rem) {
-  .page { padding: 0 0.5rem 1rem }
+  :root { --stage-height: min(85vw, 22rem); scroll-padding-bottom: 5rem }
+  .page { padding: 0 0.5rem 4.5rem }
   .masthead { padding: 0.6rem 0.25rem }
   .masthead p { flex-basis: 100% }
-  .bench { grid-template: "stage" min(100vw, 30rem) "chart" auto "panel" auto / minmax(0, 1fr); height: auto }
-  .panel { overflow: visible }
+  .bench { grid-template: "stage" var(--stage-height) "chart" auto "panel" auto / minmax(0, 1fr); height: auto }
+  .panel { padding-bottom: 1rem; overflow: visible }
+  .panel footer { position: fixed; inset: auto 0 0; z-index: 2; padding: 0.5rem }
+}
+
+/* On a phone, the shell stays in view while its controls scroll under it. */
+@media (max-width: 56rem) and (min-height: 40rem) {
+  :root { scroll-padding-top: var(--stage-height) }
+  .bench { display: flex; flex-direction: column }
+  .stage { position: sticky; top: 0; z-index: 1; height: var(--stage-height) }
 }

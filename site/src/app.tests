@@ -13,3 +13,15 @@ test "the water is darker in a deeper sea" {
   tab.click("Twilight deep")
   expect tab.color_at(css("#stage"), 20.0, 80.0).g < 30
 }
+
+test "every scene fits a phone, and the shell stays in view while it's being changed" {
+  tab = open_tab("/")
+  tab.resize(360, 740)
+  for scene in ["Life", "Cutaway", "Plan"] {
+    tab.click(scene)
+    expect not tab.overflows_horizontally(css("html"))
+  }
+
+  tab.click("Remove this wall")
+  expect tab.bounding_box(css("#stage")).y >= 0.0
+}

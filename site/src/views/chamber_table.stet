@@ -6,7 +6,15 @@ import ../rules/age { age_text, last_month }
 import ../rules/life { Life }
 import ../state/playback
 
-data Row { number: Int, sealed: Int, millimeters: F64, safe_depth: Int, fate: Text }
+data Row {
+  number: Int,
+  sealed: Int,
+  millimeters: F64,
+  safe_depth: Int,
+  fate: Text,
+  is_cracked: Bool,
+}
+
 Row is Fields
 
 fn rows(life: Life) -> List<Row> {
@@ -25,6 +33,7 @@ fn rows(life: Life) -> List<Row> {
       millimeters: wall.millimeters(life.plan.coil),
       safe_depth: wall.safe_depth(),
       fate,
+      is_cracked: chamber.crack is not none,
     }
   })
 }
@@ -35,7 +44,7 @@ pub view ChamberTable(on.close) {
     column("sealed", "Sealed"),
     column("millimeters", "Wall", numeric: true),
     column("safe_depth", "Safe to", numeric: true),
-    column("fate", "In the end", sortable: false),
+    column("fate", "In the end", sortable: false, width: 280),
   ]
   live table =
     data_table.table(rows(playback.life), row => "{row.number}", @columns, is_paged: false)
@@ -51,6 +60,7 @@ pub view ChamberTable(on.close) {
           "sealed" => "{age_text(row.sealed)}"
           "millimeters" => "{row.millimeters.to_fixed(3)} mm"
           "safe_depth" => "{row.safe_depth} m"
+          "fate" => <span class="fate" class.cracked={row.is_cracked}>{row.fate}</span>
           else => "{@table.cell_text(row, field)}"
         }
       }
