@@ -2,7 +2,7 @@
 import browser
 import ../rules/age { first_month, last_month }
 import ../rules/plan { Plan, meters_per_thickness, thickest }
-import ../rules/report { Trouble }
+import ../rules/report { Finding, Trouble }
 import ../rules/sea { Sea }
 import ../rules/vector { Vector }
 import ./paint { Pen, at, food_color, highlight, ivory, mist, mix }
@@ -77,7 +77,7 @@ pub fn draw_plan_chart(pen: Pen, size: Vector, plan: Plan, sea: Sea, selected: I
   lane = plan_lane(size)
   draw_sea(pen, lane, sea)
   draw_ages(pen, lane)
-  paint.label(pen, "sea floor", lane.point(last_month, lane.last) - at(8.0, 14.0), mist, :right)
+  paint.label(pen, "sea floor", lane.point(last_month, lane.last) - at(8.0, 24.0), mist, :right)
   for depth in 0..=lane.last by 250 { draw_gridline(pen, lane, depth, "{depth} m") }
   for index, wall in plan.walls {
     end = lane.point(wall.month, wall.safe_depth())
@@ -94,5 +94,17 @@ pub fn draw_plan_chart(pen: Pen, size: Vector, plan: Plan, sea: Sea, selected: I
     }
 
     paint.dot(pen, end, if size.x < 640.0 { 3.5 } else { 5.0 }, color)
+  }
+}
+
+// Marks the troubles of the last life along the foot of the planning chart, to plan against.
+pub fn draw_past_troubles(pen: Pen, size: Vector, findings: [Finding]) {
+  lane = plan_lane(size)
+  for row, finding in findings {
+    y = lane.bottom - F64(row) * 6.0
+    for spell in finding.spells {
+      ends = [at(lane.x(F64(spell.from) - 0.2), y), at(lane.x(F64(spell.to) + 0.2), y)]
+      paint.line(pen, ends, finding.trouble.color, 4.5)
+    }
   }
 }

@@ -88,7 +88,7 @@ fn sinking_advice(now: Snapshot) -> Text {
   if now.shell.chambers.any(chamber => chamber.crack is not none and chamber.gas == 0.0) {
     "Flooded chambers cost it lift. Mend the cracks first."
   } else if would_more_walls_help(now) {
-    "It outgrew its lift while it waited for the next chamber. Put walls closer together there."
+    "It outgrew its lift while it waited for the next chamber. Put walls closer together before these ages."
   } else {
     "Its walls were too heavy. Thin them, use fewer, or loosen the coil to make them smaller."
   }

@@ -1,6 +1,7 @@
 // The life that was last grown, and how far through it the person has got.
 import ../rules/age { Month, first_month, last_month, nearest_month }
 import ../rules/life { Life }
+import ../rules/report { Finding }
 import ./workshop
 
 pub table Scene | label: Str {
@@ -17,6 +18,7 @@ pub table Speed | label: Str | months_a_second: F64 {
 
 pub var scene = Scene.plan
 pub var life = Life(workshop.plan, workshop.sea)
+pub var findings: List<Finding> = []
 pub var time = F64(first_month)
 pub var is_playing = false
 pub var speed = Speed.steady
@@ -29,6 +31,7 @@ pub fn show(next: Scene) {
   if @scene == :plan {
     workshop.settle()
     @life = Life(workshop.plan, workshop.sea)
+    @findings = report.findings(@life)
   }
 
   @scene = next

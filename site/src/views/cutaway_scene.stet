@@ -3,14 +3,14 @@ import browser
 import widgets/toasts
 import ../draw/cutaway { draw_cutaway }
 import ../draw/paint { Pen }
-import ../rules/report { Finding, findings }
+import ../rules/report { Finding }
 import ../rules/vector { Vector }
 import ../state/playback
 import ./chamber_table { ChamberTable }
 
-live found = findings(playback.life)
-
-fn draw(pen: Pen, size: Vector, _clock: F64) { draw_cutaway(pen, size, playback.life, @found) }
+fn draw(pen: Pen, size: Vector, _clock: F64) {
+  draw_cutaway(pen, size, playback.life, playback.findings)
+}
 
 action save_picture() {
   skip if running
@@ -45,7 +45,7 @@ pub view CutawayStage() {
 pub view ReportPanel() {
   <section class="verdict">
     <p class="note">{playback.life.sea.title}</p>
-    if @found.is_empty() {
+    if playback.findings.is_empty() {
       <h2 class="food">"Upright at every age"</h2>
       <p>
         "In twelve years it never sank, cracked or lost its food. Could it manage with fewer walls, or in another sea?"
@@ -55,7 +55,7 @@ pub view ReportPanel() {
       <p class="note">"Choose an age to go back to it."</p>
     }
   </section>
-  for finding in @found { <FindingCard finding={finding}/> }
+  for finding in playback.findings { <FindingCard finding={finding}/> }
 }
 
 view FindingCard(finding: Finding) {

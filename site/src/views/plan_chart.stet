@@ -1,16 +1,20 @@
 // The chart on which walls are moved and thickened.
 import browser
-import ../draw/chart { draw_plan_chart, plan_lane, time_at }
+import ../draw/chart { draw_past_troubles, draw_plan_chart, plan_lane, time_at }
 import ../draw/paint { Pen, at }
 import ../rules/age { nearest_month }
 import ../rules/plan { meters_per_thickness, thickest, thinnest }
 import ../rules/vector { Vector }
+import ../state/playback
 import ../state/workshop { Target }
 
 const grab_distance = 9.0
 
+live has_past_troubles = playback.life.sea == workshop.sea and not playback.findings.is_empty()
+
 fn draw(pen: Pen, size: Vector, _clock: F64) {
   draw_plan_chart(pen, size, workshop.plan, workshop.sea, workshop.selected)
+  if @has_past_troubles { draw_past_troubles(pen, size, playback.findings) }
 }
 
 fn target_under(event: PointerEvent) -> Target? {
@@ -45,11 +49,11 @@ pub view PlanChart() {
 
   <figure class="chart">
     <figcaption>
-      "Each wall hangs to its safe depth, and a "
+      "Walls hang to their safe depth. Drag a "
       <span class="cracked">"red"</span>
-      " one won't last as the "
-      <span class="food">"food"</span>
-      " goes deeper. Drag it down to thicken it, or sideways to move it."
+      " one below the deepest "
+      <span class="food">"food"</span> " that's still to come."
+      if @has_past_troubles { " The last life's troubles run along the foot." }
     </figcaption>
     <canvas
       id="chart"

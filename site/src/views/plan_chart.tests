@@ -57,3 +57,13 @@ test "a second finger is ignored, and an interrupted touch leaves no wall behind
   tab.cancel_touch()
   expect tab.value("How many") == "16"
 }
+
+test "the last life's troubles are marked under the walls, in their own sea only" {
+  tab = open_tab("/")
+  expect color(tab, "#chart", on_chart(tab, 84, 1250)) != "#a58bff"
+  tab.click("Cutaway")
+  tab.click("Change the plan")
+  expect color(tab, "#chart", on_chart(tab, 84, 1250)) == "#a58bff"
+  tab.click("Ancient sea")
+  expect color(tab, "#chart", on_chart(tab, 84, 1250)) != "#a58bff"
+}
