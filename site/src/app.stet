@@ -71,11 +71,16 @@ view Bench() {
       :life => <LifePanel/>
       :cutaway => <ReportPanel/>
     }
-    // One button serves every scene, so that it keeps the keyboard's focus.
-    <footer>
-      <button class="primary" on.click={playback.show(next_step(playback.scene).1)}>
-        {next_step(playback.scene).0}
-      </button>
-    </footer>
+    <footer><NextButton/></footer>
   </aside>
+}
+
+// One button serves every scene, so that it keeps the keyboard's focus. It ignores the second half
+// of a double click, which would otherwise skip a scene.
+view NextButton() {
+  (label, scene) = next_step(playback.scene)
+
+  <button class="primary" on.click={if event.click_count < 2 { playback.show(scene) }}>
+    {label}
+  </button>
 }

@@ -1,4 +1,4 @@
-import test_tabs { css, open_tab }
+import test_tabs { css, open_tab, wait }
 
 with test_tabs
 
@@ -24,4 +24,28 @@ test "every scene fits a phone, and the shell stays in view while it's being cha
 
   tab.click("Remove this wall")
   expect tab.bounding_box(css("#stage")).y >= 0.0
+}
+
+test "the most extreme plans can be lived through" {
+  set_time_limit(120s)
+  tab = open_tab("/")
+  tab.set_frame_rate(4)
+  (widening, tightness) = each(("20", "100"), ("45", "0"))
+  count = each("2", "48")
+  tab.type("Widening", widening)
+  tab.type("Tightness", tightness)
+  tab.type("How many", count)
+  tab.type("Innermost thickness", "2")
+  tab.type("Outermost thickness", "2")
+  tab.click("Hatch it")
+  tab.click("Fast")
+  wait(9s)
+  expect tab.is_visible("Cracked {count} chambers")
+}
+
+test "random use doesn't break the page" {
+  set_time_limit(120s)
+  tab = open_tab("/")
+  tab.set_frame_rate(4)
+  tab.run_random_steps(60)
 }

@@ -6,6 +6,7 @@ import ../draw/paint { Pen }
 import ../rules/report { Finding }
 import ../rules/vector { Vector }
 import ../state/playback
+import ../state/sharing
 import ./chamber_table { ChamberTable }
 
 fn draw(pen: Pen, size: Vector, _clock: F64) {
@@ -36,6 +37,7 @@ pub view CutawayStage() {
     <div class="corner top-right">
       <button class="ghost small" on.click={@shows_table = true}>"Every chamber"</button>
       <button class="ghost small" on.click={save_picture()}>"Save picture"</button>
+      <button class="ghost small" on.click={sharing.copy_link()}>"Copy link"</button>
     </div>
     if @shows_table { <ChamberTable on.close={@shows_table = false}/> }
     <p class="corner bottom-left note">"The numbers show where its lip was on each birthday."</p>

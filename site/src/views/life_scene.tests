@@ -51,3 +51,9 @@ test "Undo's keys leave the plan alone while it's being lived" {
   tab.click("Plan")
   expect tab.value("Widening") == "40"
 }
+
+test "a double click on Hatch it doesn't skip the life" {
+  tab = open_tab("/")
+  tab.double_click(css("footer button"))
+  expect tab.texts(css(".age")) == ["in the egg"]
+}

@@ -28,3 +28,10 @@ test "a click in a chamber splits it, and one on the body or the sea doesn't" {
   click_at(tab, "#stage", on_shell(tab, 136))
   expect tab.is_visible("Wall 16 of 17") and tab.value("Sealed at") == "136"
 }
+
+test "an unsteady click beside a small wall picks it without moving it" {
+  tab = open_tab("/")
+  pull(tab, "#stage", on_shell(tab, 64), on_shell(tab, 64) + at(1.0, 1.0))
+  tab.pointer_up()
+  expect tab.is_visible("Wall 9 of 16") and tab.value("Sealed at") == "62"
+}
