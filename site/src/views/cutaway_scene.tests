@@ -42,6 +42,7 @@ test "an age in the report leads back to that moment" {
 
   // The food is at 363 m, and one percent too little lift costs another 10.
   expect tab.texts(css(".figure"))[..3] == ["94% of its weight", "373 m", "14° up"]
+  expect tab.has_text(css(".sank .detail"), "Gas lifts 8.33 g of 8.83 g")
 }
 
 test "following the advice gives a life with no marks" {

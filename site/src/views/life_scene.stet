@@ -33,8 +33,10 @@ pub view LifeStage() {
     <p class="corner top-left age">{age_text(playback.month)}</p>
     <div class="corner top-right alarms">
       for trouble in @troubles { <span class="pill {trouble.name}">{alarm(trouble)}</span> }
-      if @troubles.is_empty() and playback.month >= 0 {
-        <span class="pill food">"Afloat and feeding"</span>
+      if @troubles.is_empty() {
+        <span class="pill food">
+          if playback.month < 0 { "Safe until it hatches" } else { "Afloat and feeding" }
+        </span>
       }
     </div>
   </div>

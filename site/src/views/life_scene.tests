@@ -12,6 +12,7 @@ test "the animal grows at the chosen speed, and waits while it's paused" {
   tab.set_frame_rate(5)
   tab.click("Hatch it")
   expect tab.texts(css(".age")) == ["in the egg"]
+  expect tab.texts(css(".pill")) == ["Safe until it hatches"]
   wait(3s)
   tab.click("Pause")
   paused_at = age(tab)

@@ -30,7 +30,7 @@ view CoilControls() {
   live coil = workshop.plan.coil
 
   <section>
-    <h2>"The coil"</h2>
+    <h2>"The coil " <small>"sets its tilt, and its walls' size"</small></h2>
     <Slider
       label="Widening"
       reading="{@coil.growth().to_fixed(1)}× each turn"
@@ -56,7 +56,7 @@ view LayoutControls() {
   live outer = workshop.plan.walls[@count - 1]
 
   <section>
-    <h2>"All walls " <small>"laid out afresh, evenly"</small></h2>
+    <h2>"All walls " <small>"respaced evenly; thicker is heavier"</small></h2>
     <Slider
       label="How many"
       reading="{@count} walls"
