@@ -32,7 +32,7 @@ pub fn draw_life(pen: Pen, size: Vector, life: Life, time: F64, clock: F64) {
     mouth_at(time),
     rear: camera.coil.rear_at(time),
   )
-  if time >= 0.0 { draw_food(pen, camera, now, time, clock) }
+  if time >= 0.0 and not now.is_sinking() { draw_food(pen, camera, now, time, clock) }
   draw_animal(pen, camera, time, clock)
   if time < 0.0 {
     draw_egg(pen, focus(size), camera.coil.radius(mouth_at(time)) * camera.scale, time)
@@ -62,7 +62,8 @@ fn blend_chambers(now: Snapshot, next: Snapshot, share: F64) -> List<Chamber> {
   })
 }
 
-// A fan shows how far the arms can reach, and the food is either in it or not.
+// A fan shows how far the arms can reach, and the food is either in it or not. An animal that has
+// sunk has left its food above it, out of the picture.
 fn draw_food(pen: Pen, camera: Camera, now: Snapshot, time: F64, clock: F64) {
   mouth = mouth_at(time)
   (width, heading) = (camera.width(mouth), mouth + head_lead + camera.swing)
