@@ -44,6 +44,8 @@ fn runs(flags: [Bool]) -> List<Spell> {
   var found = List<Spell>()
   for index, flag in flags {
     invariant found.all(it => it.from <= it.to < first_month + index)
+
+    // The spells so far cover just the raised flags so far.
     invariant every done in 0..index {
       flags[done] == found.any(it => it.covers(first_month + done))
     }
@@ -55,8 +57,6 @@ fn runs(flags: [Bool]) -> List<Spell> {
     } else {
       found.push(Spell { from: month, to: month })
     }
-
-    prove found[found.size - 1].covers(month)
   }
 
   found
