@@ -13,6 +13,8 @@
   --card: #0b2130;
   --popover: #0b2130;
   --border: #1c3a4c;
+  --sidebar: #0b2130;
+  --primary-text: #5ff2e0;
   --font-heading: "Iowan Old Style", Palatino, Georgia, "Liberation Serif", serif;
   --highlight: #5ff2e0;
 }
