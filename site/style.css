@@ -2,8 +2,10 @@
 
 @palette { color: #2fc9bb; gray: cool }
 
-:root {
-  color-scheme: dark;
+/* The page is always dark, since it's under water. */
+:root { color-scheme: dark; background: #04101a }
+
+body {
   --background: #04101a;
   --foreground: #fff8ea;
   --muted: #143243;
@@ -13,8 +15,6 @@
   --card: #0b2130;
   --popover: #0b2130;
   --border: #1c3a4c;
-  --sidebar: #0b2130;
-  --primary-text: #5ff2e0;
   --font-heading: "Iowan Old Style", Palatino, Georgia, "Liberation Serif", serif;
   --highlight: #5ff2e0;
 }
