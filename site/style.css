@@ -42,6 +42,8 @@ h1, h2, h3, p { margin: 0 }
 
 .stage, .chart, .panel { border: 1px solid var(--border); border-radius: 0.9rem; background: var(--card) }
 
+.toasts { --toasts-inset: auto 1.5rem 5.5rem auto }
+
 /* The large picture */
 .stage { grid-area: stage; position: relative; overflow: hidden }
 .stage canvas { position: absolute; width: 100%; height: 100% }
