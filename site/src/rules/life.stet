@@ -3,7 +3,7 @@ import ./age { Month, first_month, last_month }
 import ./balance { Balance, weigh }
 import ./plan { Plan }
 import ./sea { Sea, arm_reach, floor_drop }
-import ./shell { Shell, keeps_rooms }
+import ./shell { Crack, Shell, keeps_rooms }
 
 // The animal can swim against a little weight, but sinks if its gas carries under this percent.
 pub const least_lift = 95
@@ -44,18 +44,38 @@ pub type Life {
   // A chamber cracks when the animal goes below its wall's safe depth, and at no other time.
   claim every chamber in @months[0].shell.chambers { chamber.crack is none }
   claim every index in 1..@months.size { cracks_fairly(@months[index - 1].shell, @months[index]) }
+  claim every now in @months { follows_food(now, @sea) }
 
 // A plan never has two walls in the same month.
 spec fn walls_due(plan: Plan, month: Int) -> Int {
   if plan.walls.any(wall => wall.month == month) { 1 } else { 0 }
 }
 
+// A new crack records this month and this depth, and an old one keeps its own.
 spec fn cracks_fairly(before: Shell, now: Snapshot) -> Bool {
   every index, chamber in now.shell.chambers {
-    (chamber.crack is not none)
-      == ((index < before.chambers.size and before.chambers[index].crack is not none)
-        or (now.month >= 0 and now.depth > chamber.room.wall.safe_depth()))
+    if has_cracked(before, index) {
+      chamber.crack == before.chambers[index].crack
+    } else if now.month >= 0 and now.depth > chamber.room.wall.safe_depth() {
+      chamber.crack == Crack { month: now.month, depth: now.depth }
+    } else {
+      chamber.crack is none
+    }
   }
+}
+
+pub spec fn has_cracked(shell: Shell, index: Int) -> Bool {
+  0 <= index < shell.chambers.size and shell.chambers[index].crack is not none
+}
+
+// An animal that stays afloat is never taken below its food, where its walls weren't meant to go.
+// The numbers are README.md's, and are written out so that a slip in a constant is caught.
+spec fn follows_food(now: Snapshot, sea: Sea) -> Bool {
+  below = now.depth - sea.food_depth(now.month)
+  now.food_bearing == sea.food_bearing(now.month)
+    and (below == 0) == not now.is_sinking()
+    and sea.food_depth(now.month) <= now.depth <= sea.floor_depth(now.month)
+    and if now.is_sinking() { below == min(10 * (95 - now.balance.lift_percent()), 150) }
 }
 
 pub fn Life.new(plan: Plan, sea: Sea) -> Life {
@@ -69,16 +89,17 @@ pub fn Life.new(plan: Plan, sea: Sea) -> Life {
   Life { plan, sea, months }
 }
 
-pub fn Life.at(self, month: Month) -> read Snapshot { @months[month - first_month] }
+pub fn Life.at(self, month: Month) -> read Snapshot {
+  claim result.month == month
+
+  @months[month - first_month]
+}
 
 fn grow(before: Shell, month: Month, plan: Plan, sea: Sea) -> Snapshot {
   claim result.month == month
   claim keeps_rooms(before, result.shell) and cracks_fairly(before, result)
   claim result.shell.chambers.size == before.chambers.size + walls_due(plan, month)
-
-  // An animal that stays afloat is never taken below its food, where its walls weren't meant to go.
-  claim (result.depth == sea.food_depth(month)) == not result.is_sinking()
-  claim sea.food_depth(month) <= result.depth <= sea.floor_depth(month)
+  claim follows_food(result, sea)
 
   var shell = before
   if plan.walls.first_where(wall => wall.month == month) is some(due) { shell.seal(due) }

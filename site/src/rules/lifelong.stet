@@ -1,0 +1,46 @@
+// Life's claims go from each month to the next. These say what follows for a whole life.
+import ./age { Month, first_month }
+import ./life { Life, has_cracked }
+import ./shell { keeps_rooms }
+
+pub proof fn a_chamber_keeps_its_shape(life: Life, earlier: Month, later: Month) {
+  require earlier <= later
+  claim keeps_rooms(life.at(earlier).shell, life.at(later).shell)
+  decreases later - earlier
+
+  if earlier < later { a_chamber_keeps_its_shape(life, earlier, later - 1) }
+}
+
+// However long afterward it's read, a crack gives the month in which its chamber first cracked, and
+// the depth that the animal was then at. That's never in the egg, or at a depth that was safe.
+pub proof fn a_crack_tells_the_truth(life: Life, month: Month, index: Int) {
+  require has_cracked(life.at(month).shell, index)
+
+  spec chamber = life.at(month).shell.chambers[index]
+  claim chamber.crack is some(crack)
+    and 0 <= crack.month <= month
+    and crack.depth == life.at(crack.month).depth
+    and crack.depth > chamber.room.wall.safe_depth()
+    and has_cracked(life.at(crack.month).shell, index)
+    and not has_cracked(life.at(crack.month - 1).shell, index)
+
+  decreases month - first_month
+
+  if month > first_month and has_cracked(life.at(month - 1).shell, index) {
+    a_crack_tells_the_truth(life, month - 1, index)
+  }
+}
+
+// The alarm and the report name just the months in which a chamber newly cracked.
+pub proof fn cracking_means_a_new_crack(life: Life, month: Month) {
+  require month > first_month
+
+  spec (before, now) = (life.at(month - 1), life.at(month))
+  claim now.is_cracking() == any index in 0..now.shell.chambers.size {
+    has_cracked(now.shell, index) and not has_cracked(before.shell, index)
+  }
+
+  prove every index, chamber in before.shell.chambers { chamber.crack?.month != month } by {
+    if chamber.crack is not none { a_crack_tells_the_truth(life, month - 1, index) }
+  }
+}
