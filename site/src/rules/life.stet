@@ -41,6 +41,7 @@ pub type Life {
     @months[index].shell.chambers.size
       == @months[index - 1].shell.chambers.size + walls_due(@plan, first_month + index)
   }
+  claim every now in @months { follows_plan(now.shell, now.month, @plan) }
   // A chamber cracks when the animal goes below its wall's safe depth, and at no other time.
   claim every chamber in @months[0].shell.chambers { chamber.crack is none }
   claim every index in 1..@months.size { cracks_fairly(@months[index - 1].shell, @months[index]) }
@@ -51,11 +52,25 @@ spec fn walls_due(plan: Plan, month: Int) -> Int {
   if plan.walls.any(wall => wall.month == month) { 1 } else { 0 }
 }
 
-// A new crack records this month and this depth, and an old one keeps its own.
+// The shell has just the plan's walls that are due by a month, in the plan's order. So the wall
+// that a person was shown, with its safe depth, is the one that's put to the test.
+spec fn follows_plan(shell: Shell, month: Int, plan: Plan) -> Bool {
+  shell.coil == plan.coil
+    and shell.chambers.size <= plan.walls.size
+    and every index, wall in plan.walls {
+      if index < shell.chambers.size {
+        wall.month <= month and shell.chambers[index].room.wall == wall
+      } else {
+        wall.month > month
+      }
+    }
+}
+
+// A new crack records this month and this depth. An old one keeps its own, and has let the sea in.
 spec fn cracks_fairly(before: Shell, now: Snapshot) -> Bool {
   every index, chamber in now.shell.chambers {
     if has_cracked(before, index) {
-      chamber.crack == before.chambers[index].crack
+      chamber.crack == before.chambers[index].crack and chamber.gas == 0.0
     } else if now.month >= 0 and now.depth > chamber.room.wall.safe_depth() {
       chamber.crack == Crack { month: now.month, depth: now.depth }
     } else {
@@ -96,7 +111,8 @@ pub fn Life.at(self, month: Month) -> read Snapshot {
 }
 
 fn grow(before: Shell, month: Month, plan: Plan, sea: Sea) -> Snapshot {
-  claim result.month == month
+  proved require follows_plan(before, month - 1, plan)
+  claim result.month == month and follows_plan(result.shell, month, plan)
   claim keeps_rooms(before, result.shell) and cracks_fairly(before, result)
   claim result.shell.chambers.size == before.chambers.size + walls_due(plan, month)
   claim follows_food(result, sea)

@@ -20,7 +20,12 @@ pub data Wall { month: Month, thickness: Thickness }
 pub Wall is Json
 
 // The greatest depth that the wall can bear, in meters.
-pub fn Wall.safe_depth(self) -> Int { @thickness * meters_per_thickness }
+pub fn Wall.safe_depth(self) -> Int {
+  // Every claim about cracks calls this, so it's held to README.md's number.
+  claim result == 25 * @thickness
+
+  @thickness * meters_per_thickness
+}
 
 pub fn Wall.millimeters(self, coil: Coil) -> F64 {
   coil.section(coil.rear_at(F64(@month))).width() * F64(@thickness) / 1000.0

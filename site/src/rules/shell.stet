@@ -23,6 +23,17 @@ pub type Shell { pub readonly coil: Coil, pub readonly chambers: List<Chamber> }
   claim every chamber in @chambers {
     if chamber.crack is some(crack) { crack.depth > chamber.room.wall.safe_depth() }
   }
+  claim every index, chamber in @chambers {
+    fits(chamber.room, @coil, if index == 0 { 0.0 } else { @chambers[index - 1].room.to })
+  }
+
+// A room runs from the end of the one before it to its own wall, and has that stretch's volume.
+spec fn fits(room: Room, coil: Coil, start: F64) -> Bool {
+  room.coil == coil
+    and identical(room.from, start)
+    and identical(room.to, coil.rear_at(F64(room.wall.month)))
+    and identical(room.space, coil.space(room.from, room.to))
+}
 
 // Whether every chamber of the earlier shell is in the later one, in the very same shape.
 pub spec fn keeps_rooms(earlier: Shell, later: Shell) -> Bool {
@@ -37,6 +48,9 @@ pub fn Shell.new(coil: Coil) -> Shell { Shell { coil, chambers: [] } }
 
 // Every chamber that a plan calls for, empty and sound.
 pub fn planned_chambers(plan: Plan) -> List<Chamber> {
+  claim result.size == plan.walls.size
+  claim every index, chamber in result { chamber.room.wall == plan.walls[index] }
+
   var shell = Shell(plan.coil)
   for wall in plan.walls { shell.seal(wall) }
   shell.chambers.map(chamber => Chamber { ..chamber, gas: 1.0 })
@@ -60,6 +74,9 @@ pub fn Shell.seal(edit self, wall: Wall) {
 pub fn Shell.pump(edit self, weight: F64) {
   claim keeps_rooms(old self, self) and @chambers.size == old @chambers.size
   claim every index, chamber in @chambers { chamber.crack == (old @chambers)[index].crack }
+  claim every chamber in @chambers {
+    if chamber.crack is not none { chamber.gas == 0.0 }
+  }
 
   for edit chamber in @chambers {
     if chamber.crack is not none { chamber.gas = 0.0 }
@@ -78,6 +95,7 @@ pub fn Shell.pump(edit self, weight: F64) {
 // Takes the shell to a depth, in meters.
 pub fn Shell.dive(edit self, month: Month, depth: Int) {
   claim keeps_rooms(old self, self) and @chambers.size == old @chambers.size
+  claim every index, before in old @chambers { identical(@chambers[index].gas, before.gas) }
   claim every index, before in old @chambers {
     if before.crack is none and depth > before.room.wall.safe_depth() {
       @chambers[index].crack == Crack { month, depth }
