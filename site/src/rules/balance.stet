@@ -1,6 +1,6 @@
 // How a shell hangs in the water. Weights are what things weigh under water, in grams.
 import ./coil { Coil, mouth_at }
-import ./shell { Room, Shell }
+import ./shell { Room, Shell, gas_lift, keeps_rooms }
 import ./vector { Bulk, Vector }
 
 // Grams for each cubic millimeter, beyond what as much sea water weighs.
@@ -17,6 +17,13 @@ pub data Balance { weight: F64, lift: F64, weight_center: Vector, lift_center: V
 pub Balance is vector
 
 pub fn Balance.of(shell: Shell, time: F64) -> Balance {
+  spec down = body_weight(shell, time, shell.chambers.size)
+  spec up = gas_lift(shell.chambers, shell.chambers.size)
+  spec borne =
+    Bulk.at(shell.coil.space(0.0, mouth_at(time)).center(), max(down.amount - up.amount, 0.0))
+  claim identical((result.weight, result.weight_center), (down.amount, down.center()))
+  claim identical((result.lift, result.lift_center), (up.amount, (up + borne).center()))
+
   (weight, lift) = (weigh(shell, time), shell.lift())
 
   // If the gas can't carry it all, the water takes the rest, and pushes at the middle of the bulk.
@@ -32,10 +39,39 @@ pub fn Balance.of(shell: Shell, time: F64) -> Balance {
 
 // The outer shell, the walls and the animal itself.
 pub fn weigh(shell: Shell, time: F64) -> Bulk {
+  claim identical(result, body_weight(shell, time, shell.chambers.size))
+
   (coil, mouth) = (shell.coil, mouth_at(time))
   var total = coil.casing(0.0, mouth) * nacre + coil.space(coil.rear_at(time), mouth) * flesh
   for chamber in shell.chambers { total += wall_weight(chamber.room) }
   total
+}
+
+// The weight of the outer shell and the animal, with each of the first `count` walls counted once.
+pub spec fn body_weight(shell: Shell, time: F64, count: Int) -> Bulk {
+  require 0 <= count <= shell.chambers.size
+
+  if count > 0 {
+    return body_weight(shell, time, count - 1) + wall_weight(shell.chambers[count - 1].room)
+  }
+
+  shell.coil.casing(0.0, mouth_at(time)) * nacre
+    + shell.coil.space(shell.coil.rear_at(time), mouth_at(time)) * flesh
+}
+
+// So a crack shifts nothing until its chamber floods.
+pub proof fn rooms_and_gas_decide_the_balance(one: Shell, other: Shell, time: F64) {
+  require keeps_rooms(one, other) and one.chambers.size == other.chambers.size
+  require every index, chamber in one.chambers { identical(chamber.gas, other.chambers[index].gas) }
+  claim identical(Balance.of(one, time), Balance.of(other, time))
+
+  prove every count in 0..=one.chambers.size {
+    identical(gas_lift(one.chambers, count), gas_lift(other.chambers, count))
+  }
+
+  prove every count in 0..=one.chambers.size {
+    identical(body_weight(one, time, count), body_weight(other, time, count))
+  }
 }
 
 pub fn wall_weight(room: Room) -> Bulk {

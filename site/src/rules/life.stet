@@ -1,6 +1,6 @@
 // Plays a plan out, a month at a time, from the egg to full size.
 import ./age { Month, first_month, last_month }
-import ./balance { Balance, weigh }
+import ./balance { Balance, rooms_and_gas_decide_the_balance, weigh }
 import ./plan { Plan }
 import ./sea { Sea, arm_reach, floor_drop }
 import ./shell { Crack, Shell, keeps_rooms }
@@ -46,6 +46,7 @@ pub type Life {
   claim every chamber in @months[0].shell.chambers { chamber.crack is none }
   claim every index in 1..@months.size { cracks_fairly(@months[index - 1].shell, @months[index]) }
   claim every now in @months { follows_food(now, @sea) }
+  claim every now in @months { has_own_balance(now) }
 
 // A plan never has two walls in the same month.
 spec fn walls_due(plan: Plan, month: Int) -> Int {
@@ -93,6 +94,10 @@ spec fn follows_food(now: Snapshot, sea: Sea) -> Bool {
     and if now.is_sinking() { below == min(10 * (95 - now.balance.lift_percent()), 150) }
 }
 
+spec fn has_own_balance(now: Snapshot) -> Bool {
+  identical(now.balance, Balance.of(now.shell, F64(now.month)))
+}
+
 pub fn Life.new(plan: Plan, sea: Sea) -> Life {
   claim result.plan == plan and result.sea == sea
 
@@ -115,7 +120,7 @@ fn grow(before: Shell, month: Month, plan: Plan, sea: Sea) -> Snapshot {
   claim result.month == month and follows_plan(result.shell, month, plan)
   claim keeps_rooms(before, result.shell) and cracks_fairly(before, result)
   claim result.shell.chambers.size == before.chambers.size + walls_due(plan, month)
-  claim follows_food(result, sea)
+  claim follows_food(result, sea) and has_own_balance(result)
 
   var shell = before
   if plan.walls.first_where(wall => wall.month == month) is some(due) { shell.seal(due) }
@@ -125,7 +130,9 @@ fn grow(before: Shell, month: Month, plan: Plan, sea: Sea) -> Snapshot {
   var depth = sea.food_depth(month)
   if month >= 0 {
     depth += ((least_lift - balance.lift_percent()) * meters_per_percent).clamp(0, floor_drop)
+    spec weighed = shell
     shell.dive(month, depth)
+    proof rooms_and_gas_decide_the_balance(weighed, shell, F64(month))
   }
 
   Snapshot { month, shell, balance, depth, food_bearing: sea.food_bearing(month) }

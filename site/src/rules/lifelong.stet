@@ -1,5 +1,6 @@
 // Life's claims go from each month to the next. These say what follows for a whole life.
 import ./age { Month, first_month }
+import ./balance { Balance }
 import ./life { Life, has_cracked }
 import ./shell { keeps_rooms }
 
@@ -42,5 +43,17 @@ pub proof fn cracking_means_a_new_crack(life: Life, month: Month) {
 
   prove every index, chamber in before.shell.chambers { chamber.crack?.month != month } by {
     if chamber.crack is not none { a_crack_tells_the_truth(life, month - 1, index) }
+  }
+}
+
+// At any one age, nothing else about a plan or a sea has a say in the tilt.
+pub proof fn the_centers_decide_the_tilt(life: Life, other: Life, month: Month) {
+  spec ours = Balance.of(life.at(month).shell, F64(month))
+  spec theirs = Balance.of(other.at(month).shell, F64(month))
+  claim if identical(
+    (ours.weight_center, ours.lift_center),
+    (theirs.weight_center, theirs.lift_center),
+  ) {
+    life.at(month).tilt() == other.at(month).tilt()
   }
 }

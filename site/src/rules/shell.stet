@@ -113,7 +113,18 @@ pub fn Shell.dive(edit self, month: Month, depth: Int) {
 
 // The lift of all the gas, in grams.
 pub fn Shell.lift(self) -> Bulk {
+  claim identical(result, gas_lift(@chambers, @chambers.size))
+
   var total = Bulk {}
   for chamber in @chambers { total += chamber.lift() }
   total
+}
+
+// The gas in each of the first `count` chambers lifts what as much sea water weighs.
+pub spec fn gas_lift(chambers: [Chamber], count: Int) -> Bulk {
+  require 0 <= count <= chambers.size
+
+  if count == 0 { return Bulk {} }
+  newest = chambers[count - 1]
+  gas_lift(chambers, count - 1) + newest.room.space * (newest.gas * sea_water)
 }
