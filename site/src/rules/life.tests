@@ -1,18 +1,5 @@
 import ./coil { Coil }
-import ./plan { Thickness, Wall, WallCount }
-
-data Sketch { coil: Coil, count: WallCount, inner: Thickness, outer: Thickness, extra: List<Wall> }
-
-fn Sketch.plan(self) -> Plan {
-  var plan = Plan(@coil, @count, @inner, @outer)
-  for wall in @extra {
-    if plan.add_wall(wall.month) is some(index) { plan.set_thickness(index, wall.thickness) }
-  }
-
-  // Without its first wall, a sparse plan hatches with no chambers at all.
-  plan.remove_wall(0)
-  plan
-}
+import ./sketches { Sketch }
 
 test "any plan grows into the chambers that it drew" (sketch: Sketch, sea: Sea) {
   set_time_limit(120s)
