@@ -2,6 +2,7 @@ import widgets/shortcuts { Command }
 import widgets/tabs
 import widgets/toasts
 import widgets/tooltips
+import ./draw/paint { CanvasLettering, Lettering }
 import ./state/playback { Scene }
 import ./state/workshop
 import ./views/cutaway_scene { CutawayStage, ReportPanel }
@@ -10,6 +11,8 @@ import ./views/life_scene { LifePanel, LifeStage }
 import ./views/plan_chart { PlanChart }
 import ./views/plan_panel { PlanPanel }
 import ./views/plan_stage { PlanStage }
+
+with Lettering = CanvasLettering {}
 
 type Shortcut = undo | redo | cancel
 

@@ -1,4 +1,5 @@
-import test_tabs { BrowserTab, css, open_tab }
+import test_tabs { BrowserTab, css, open_tab, wait }
+import ./draw/paint { Lettering, Pen }
 import ./rules/vector { Vector }
 
 // A pixel of a canvas, written as it would be in CSS.
@@ -45,4 +46,44 @@ pub fn open_at_month(month: Int) -> BrowserTab {
   tab.click("Hatch it")
   tab.type("Age", "{month}")
   tab
+}
+
+// Lays out 16 walls, of which no two have the same safe depth. They go from 250 m to 1000 m by 50,
+// and the last six are sealed in months 85, 96, 108, 119, 131 and 142.
+pub fn grade_walls(tab: BrowserTab) {
+  tab.type("Innermost thickness", "10")
+  tab.type("Outermost thickness", "40")
+}
+
+pub data FakeLettering {}
+
+pub FakeLettering is Lettering {
+  fn write(self, _pen: Pen, _text: Str, _place: Vector) {}
+}
+
+pub data Writing { text: Text, place: Vector }
+pub data Frame { stage: List<Writing> = [], chart: List<Writing> = [] }
+
+// What's written on the two canvases in the next frame. The test has to provide FakeLettering.
+pub fn read_frame(tab: BrowserTab) -> Frame {
+  tab.set_frame_rate(10)
+  seen = Lettering.write.calls.size
+  wait(100ms)
+  calls = Lettering.write.calls[seen..]
+  var frame = Frame {}
+  for call in calls {
+    // The chart is drawn last.
+    is_chart = call.args.pen == calls[calls.size - 1].args.pen
+    edit canvas = if is_chart { frame.chart } else { frame.stage }
+    writing = Writing { text: call.args.text, place: call.args.place }
+
+    // A wait draws a few frames, which are all alike while nothing is playing.
+    if not canvas.has(writing) { canvas.push(writing) }
+  }
+
+  frame
+}
+
+pub fn texts_near(writings: [Writing], place: Vector, pixels: F64) -> List<Text> {
+  writings.filter(it => (it.place - place).length() <= pixels).map(it => it.text)
 }

@@ -80,12 +80,23 @@ pub fn dot(pen: Pen, center: Vector, radius: F64, color: Str) {
   pen.fill()
 }
 
+// A test can't read words from pixels, so every word on a canvas goes through this port.
+pub port Lettering {
+  write(pen: Pen, text: Str, place: Vector)
+}
+
+pub data CanvasLettering {}
+
+pub CanvasLettering is Lettering {
+  fn write(self, pen: Pen, text: Str, place: Vector) { pen.fill_text(text, place.x, place.y) }
+}
+
 pub fn label(pen: Pen, text: Str, place: Vector, color: Str, align: CanvasTextAlign = :center) {
   pen.font = font
   pen.text_align = align
   pen.text_baseline = :middle
   pen.fill_style = color
-  pen.fill_text(text, place.x, place.y)
+  Lettering.write(pen, text, place)
 }
 
 // A label on a dark pill, which can be read over anything.

@@ -95,6 +95,13 @@ fn band(pen: Pen, camera: Camera, from: F64, to: F64, inner: F64, outer: F64, co
 
 // Writes each wall's safe depth in the chamber behind it, if there's room.
 pub fn draw_safe_depths(pen: Pen, camera: Camera, chambers: [Chamber], across: F64 = 0.6) {
+  claim before paint.label(_, text, place, _, _) {
+    any chamber in chambers {
+      text == "{chamber.room.wall.safe_depth()} m"
+        and identical(place, camera.spot(mix(chamber.room.from, chamber.room.to, 0.5), across))
+    }
+  }
+
   for chamber in chambers {
     room = chamber.room
     length = (camera.spot(room.to, across) - camera.spot(room.from, across)).length()

@@ -1,14 +1,21 @@
 import test_tabs { BrowserTab, becomes_true, css, open_tab, wait }
+import ../draw/camera { Camera }
 import ../draw/cutaway { cutaway_camera }
-import ../helpers { canvas_size, color, open_at_month }
+import ../draw/paint { Lettering, at }
+import ../helpers {
+  FakeLettering, canvas_size, color, grade_walls, open_at_month, read_frame, texts_near,
+}
 import ../rules/coil { Coil }
 
 with test_tabs
 
+fn draft_camera(tab: BrowserTab) -> Camera {
+  cutaway_camera(Coil { widening: 28, tightness: 100 }, canvas_size(tab, "#stage"))
+}
+
 // The color of the first draft's shell where its lip was in a month, a share of the way across.
 fn color_at_age(tab: BrowserTab, month: Int, share: F64) -> Text {
-  camera = cutaway_camera(Coil { widening: 28, tightness: 100 }, canvas_size(tab, "#stage"))
-  color(tab, "#stage", camera.spot(1.5 + (F64(month) - 0.1) / 72.0, share))
+  color(tab, "#stage", draft_camera(tab).spot(1.5 + (F64(month) - 0.1) / 72.0, share))
 }
 
 test "a life ends in the cutaway, which lists the ages of each trouble" {
@@ -75,4 +82,21 @@ test "the cutaway can be saved as a picture" {
   tab.click("Save picture")
   expect becomes_true(5s, () => tab.downloads().size == 1)
   expect tab.downloads()[0].name == "shell.png" and tab.downloads()[0].body[1..].starts_with("PNG")
+}
+
+test "the cutaway shows the safe depths that were planned" with Lettering = FakeLettering {} {
+  set_time_limit(120s)
+  tab = open_tab("/")
+  grade_walls(tab)
+  tab.type("Thickness", "3")
+  tab.click("Cutaway")
+  camera = draft_camera(tab)
+  depths = read_frame(tab).stage.filter(it => it.text.ends_with(" m"))
+  expect depths.size == 5
+
+  // The thin wall has cracked, and still shows what it was safe to.
+  for (month, depth) in [(90, 800), (102, 850), (114, 900), (125, 75), (137, 1000)] {
+    middle = camera.spot(camera.coil.rear_at(F64(month)), 0.5)
+    expect texts_near(depths, middle, 20.0) == ["{depth} m"]
+  }
 }

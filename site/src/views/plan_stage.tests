@@ -1,5 +1,8 @@
 import test_tabs { BrowserTab, open_tab }
-import ../helpers { canvas_size, click_at, color, pull }
+import ../draw/paint { Lettering }
+import ../helpers {
+  FakeLettering, canvas_size, click_at, color, grade_walls, pull, read_frame, texts_near,
+}
 
 with test_tabs
 
@@ -34,4 +37,19 @@ test "an unsteady click beside a small wall picks it without moving it" {
   pull(tab, "#stage", on_shell(tab, 64), on_shell(tab, 64) + at(1.0, 1.0))
   tab.pointer_up()
   expect tab.is_visible("Wall 9 of 16") and tab.value("Sealed at") == "62"
+}
+
+test "each chamber that has room shows its own wall's safe depth"
+    with Lettering = FakeLettering {} {
+  set_time_limit(120s)
+  tab = open_tab("/")
+  grade_walls(tab)
+  stage = read_frame(tab).stage
+  expect stage.size == 5
+  for (month, depth) in [(90, 800), (102, 850), (114, 900), (125, 950), (137, 1000)] {
+    expect texts_near(stage, on_shell(tab, month), 20.0) == ["{depth} m"]
+  }
+
+  tab.type("Thickness", "3")
+  expect texts_near(read_frame(tab).stage, on_shell(tab, 125), 20.0) == ["75 m"]
 }
