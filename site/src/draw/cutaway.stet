@@ -58,20 +58,42 @@ fn draw_mark(pen: Pen, camera: Camera, trouble: Trouble, spell: Spell) {
 }
 
 fn draw_birthdays(pen: Pen, camera: Camera) {
+  // Each number is written where the lip was on that birthday.
+  claim before paint.label(_, text, place, _, _) {
+    any year in 1..=12 {
+      text == "{year}" and identical(place, beside_rim(camera, mouth_at(F64(year * 12))))
+    }
+  }
+
   for year in 1..=last_month / 12 {
     turns = mouth_at(F64(year * 12))
     if camera.coil.radius(turns) * camera.scale < 40.0 { continue }
-    place = camera.spot(turns, 1.0)
-    outward = (place - camera.axis) / (place - camera.axis).length()
-    paint.dot(pen, place + outward * 5.0, 10.0, ivory)
-    paint.label(pen, "{year}", place + outward * 5.0, ink)
+    place = beside_rim(camera, turns)
+    paint.dot(pen, place, 10.0, ivory)
+    paint.label(pen, "{year}", place, ink)
   }
+}
+
+fn beside_rim(camera: Camera, turns: F64) -> Vector {
+  rim = camera.spot(turns, 1.0)
+  outward = (rim - camera.axis) / (rim - camera.axis).length()
+  rim + outward * 5.0
 }
 
 data Callout { trouble: Trouble, spell: Spell, anchor: Vector }
 
 // Only the longest spells are named here, since there can be dozens. The report lists them all.
 fn callouts(camera: Camera, findings: [Finding]) -> List<Callout> {
+  // Each names a spell of its own trouble, and points to the middle of that spell's mark.
+  claim every callout in result {
+    findings.any(it => it.trouble == callout.trouble and it.spells.has(callout.spell))
+  }
+
+  claim every callout in result {
+    middle = F64(callout.spell.from + callout.spell.to) / 2.0
+    identical(callout.anchor, camera.spot(mouth_at(middle), track(callout.trouble)))
+  }
+
   var all = List<Callout>()
   for finding in findings {
     var longest = finding.spells.sorted_by(spell => spell.from - spell.to)
@@ -93,13 +115,25 @@ fn draw_callouts(pen: Pen, size: Vector, all: [Callout]) {
 
 fn draw_column(pen: Pen, size: Vector, column: [Callout], side: F64) {
   x = size.x / 2.0 + side * min(size.x / 2.0 - callout_width + 16.0, size.y * 0.62)
-  align: CanvasTextAlign = if side < 0.0 { :right } else { :left }
   for row, callout in column.sorted_by(it => it.anchor.y) {
     end = at(x, size.y * (0.1 + 0.7 * (F64(row) + 0.5) / F64(column.size)))
-    color = callout.trouble.color
-    leader = [callout.anchor, end - at(side * 24.0, 0.0), end]
-    paint.line(pen, leader, color)
-    paint.label(pen, callout.trouble.label, end + at(side * 8.0, -8.0), color, align)
-    paint.label(pen, callout.spell.ages(), end + at(side * 8.0, 8.0), ivory, align)
+    draw_callout(pen, callout, end, side)
   }
+}
+
+fn draw_callout(pen: Pen, callout: Callout, end: Vector, side: F64) {
+  claim before paint.line(_, points, _, _) {
+    points.size > 0 and identical(points[0], callout.anchor)
+  }
+
+  claim before paint.label(_, text, _, _, _) {
+    text == callout.trouble.label or text == callout.spell.ages()
+  }
+
+  align: CanvasTextAlign = if side < 0.0 { :right } else { :left }
+  color = callout.trouble.color
+  leader = [callout.anchor, end - at(side * 24.0, 0.0), end]
+  paint.line(pen, leader, color)
+  paint.label(pen, callout.trouble.label, end + at(side * 8.0, -8.0), color, align)
+  paint.label(pen, callout.spell.ages(), end + at(side * 8.0, 8.0), ivory, align)
 }

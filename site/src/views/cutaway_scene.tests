@@ -6,6 +6,7 @@ import ../helpers {
   FakeLettering, canvas_size, color, grade_walls, open_at_month, read_frame, texts_near,
 }
 import ../rules/coil { Coil }
+import ../rules/vector { Vector }
 
 with test_tabs
 
@@ -13,9 +14,13 @@ fn draft_camera(tab: BrowserTab) -> Camera {
   cutaway_camera(Coil { widening: 28, tightness: 100 }, canvas_size(tab, "#stage"))
 }
 
-// The color of the first draft's shell where its lip was in a month, a share of the way across.
+// Where the first draft's lip was at an age in months, a share of the way across the tube.
+fn lip_at(tab: BrowserTab, age: F64, share: F64) -> Vector {
+  draft_camera(tab).spot(1.5 + age / 72.0, share)
+}
+
 fn color_at_age(tab: BrowserTab, month: Int, share: F64) -> Text {
-  color(tab, "#stage", draft_camera(tab).spot(1.5 + (F64(month) - 0.1) / 72.0, share))
+  color(tab, "#stage", lip_at(tab, F64(month) - 0.1, share))
 }
 
 test "a life ends in the cutaway, which lists the ages of each trouble" {
@@ -98,5 +103,63 @@ test "the cutaway shows the safe depths that were planned" with Lettering = Fake
   for (month, depth) in [(90, 800), (102, 850), (114, 900), (125, 75), (137, 1000)] {
     middle = camera.spot(camera.coil.rear_at(F64(month)), 0.5)
     expect texts_near(depths, middle, 20.0) == ["{depth} m"]
+  }
+}
+
+test "each birthday is numbered where the lip then was" with Lettering = FakeLettering {} {
+  set_time_limit(120s)
+  tab = open_tab("/")
+  tab.click("Cutaway")
+  numbers = read_frame(tab).stage.filter(it => it.text.to_int() is not none)
+
+  // The first birthday is too far in to have room.
+  expect numbers.size == 11
+  for year in 2..=12 {
+    expect texts_near(numbers, lip_at(tab, F64(year * 12), 1.0), 6.0) == ["{year}"]
+  }
+}
+
+test "without the fake, a birthday's number is really inked on its dot" {
+  tab = open_tab("/")
+  tab.click("Cutaway")
+
+  // The eighth is at the top of the shell, so its dot is straight above the rim.
+  middle = lip_at(tab, 96.0, 1.0) - at(0.0, 5.0)
+  expect color(tab, "#stage", middle - at(7.0, 0.0)) == "#fff8ea"
+  reds =
+    List.filled_by(7, step => tab.color_at(css("#stage"), middle.x + F64(step - 3), middle.y).r)
+  expect reds.any(red => red < 160)
+}
+
+// Whether a thin, fairly level line lights up the dark backdrop at a place.
+fn has_line(tab: BrowserTab, place: Vector) -> Bool {
+  [0.0, -1.0, 1.0].any(down => tab.color_at(css("#stage"), place.x, place.y + down).r > 70)
+}
+
+test "each callout gives the ages of the mark that it points to" with Lettering = FakeLettering {} {
+  set_time_limit(120s)
+  tab = open_tab("/")
+  tab.click("Cutaway")
+  stage = read_frame(tab).stage
+  expected = [
+    ("Sank", "3 mo", 3.0, 0.74),
+    ("Sank", "1 yr 3 mo", 15.0, 0.74),
+    ("Sank", "7 yr", 84.0, 0.74),
+    ("Cracked", "6 yr 8 mo", 80.0, 0.58),
+    ("Tipped", "6 yr 1 mo to 6 yr 2 mo", 73.5, 0.88),
+    ("Tipped", "7 yr 11 mo to 8 yr 2 mo", 96.5, 0.88),
+    ("Tipped", "8 yr 7 mo to 12 yr", 123.5, 0.88),
+  ]
+  expect stage.count(it => it.text.ends_with(" mo") or it.text.ends_with(" yr")) == expected.size
+  for (trouble, ages, middle, share) in expected {
+    place = stage.first_where(it => it.text == ages)?.place else panic("no callout says {ages}")
+    expect texts_near(stage, place - at(0.0, 16.0), 1.0) == [trouble]
+
+    // Its line leaves the words level, and then bends toward the mark. It can be seen only until it
+    // reaches the bright shell.
+    mark = lip_at(tab, middle, share)
+    bend = place + at(if place.x < mark.x { 32.0 } else { -32.0 }, -8.0)
+    onward = bend + (mark - bend) * (16.0 / (mark - bend).length())
+    expect has_line(tab, onward) and not has_line(tab, onward + at(0.0, 4.0))
   }
 }
