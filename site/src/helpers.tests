@@ -64,11 +64,12 @@ pub FakeLettering is Lettering {
 pub data Writing { text: Text, place: Vector }
 pub data Frame { stage: List<Writing> = [], chart: List<Writing> = [] }
 
-// What's written on the two canvases in the next frame. The test has to provide FakeLettering.
-pub fn read_frame(tab: BrowserTab) -> Frame {
+// What's written on the two canvases from now on, for a while. The test has to provide
+// FakeLettering.
+pub fn read_frame(tab: BrowserTab, during: Duration = 100ms) -> Frame {
   tab.set_frame_rate(10)
   seen = Lettering.write.calls.size
-  wait(100ms)
+  wait(during)
   calls = Lettering.write.calls[seen..]
   var frame = Frame {}
   for call in calls {

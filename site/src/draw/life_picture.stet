@@ -1,7 +1,7 @@
 // The living animal at one moment, hanging at its resting tilt.
 import browser
 import ../rules/age { first_month, last_month, nearest_month }
-import ../rules/balance { head_lead }
+import ../rules/balance { Balance, head_lead }
 import ../rules/coil { Coil, mouth_at }
 import ../rules/life { Life, Snapshot }
 import ../rules/report { Trouble }
@@ -14,24 +14,14 @@ import ./ocean { draw_floor, draw_ocean, draw_shrimp }
 import ./paint { Pen, at, curve, highlight, ink, ivory, mist, mix }
 import ./shell_picture { draw_shell }
 
-// The rules go a month at a time, and this glides from each month to the next.
 pub fn draw_life(pen: Pen, size: Vector, life: Life, time: F64, clock: F64) {
   now = life.at(nearest_month(time.floor()))
-  next = life.at(nearest_month(time.ceil()))
-  share = time - time.floor()
-  depth = mix(F64(now.depth), F64(next.depth), share)
-  balance = now.balance + (next.balance - now.balance) * share
+  Glide { depth, balance, chambers } = glide(life, time)
   camera = follow(life.plan.coil, size, time, balance.swing())
 
   draw_ocean(pen, size, depth, clock)
   draw_floor(pen, size, F64(life.sea.floor_depth(now.month)) - depth)
-  draw_shell(
-    pen,
-    camera,
-    blend_chambers(now, next, share),
-    mouth_at(time),
-    rear: camera.coil.rear_at(time),
-  )
+  draw_shell(pen, camera, chambers, mouth_at(time), rear: camera.coil.rear_at(time))
   if time >= 0.0 and not now.is_sinking() { draw_food(pen, camera, now, time, clock) }
   draw_animal(pen, camera, time, clock)
   if time < 0.0 {
@@ -55,7 +45,45 @@ fn follow(coil: Coil, size: Vector, time: F64, swing: F64) -> Camera {
   Camera { ..camera, axis: focus(size) - camera.show(polar(radius * 0.3, mouth_at(time))) }
 }
 
+data Glide { depth: F64, balance: Balance, chambers: List<Chamber> }
+
+// The rules go a month at a time, and this glides from each month to the next.
+fn glide(life: Life, time: F64) -> Glide {
+  now = life.at(nearest_month(time.floor()))
+  next = life.at(nearest_month(time.ceil()))
+  share = time - time.floor()
+  Glide {
+    depth: mix(F64(now.depth), F64(next.depth), share),
+    balance: blend_balances(now.balance, next.balance, share),
+    chambers: blend_chambers(now, next, share),
+  }
+}
+
+fn blend_balances(now: Balance, next: Balance, share: F64) -> Balance {
+  claim nears(now.weight_center.x, next.weight_center.x, share, result.weight_center.x)
+    and nears(now.weight_center.y, next.weight_center.y, share, result.weight_center.y)
+  claim nears(now.lift_center.x, next.lift_center.x, share, result.lift_center.x)
+    and nears(now.lift_center.y, next.lift_center.y, share, result.lift_center.y)
+
+  now + (next - now) * share
+}
+
+// Whether `reached` has just the rest of the way left to go. Rounding grows with the numbers, so
+// this is about places within a meter of the axis, which is eight times as far as any shell
+// reaches.
+spec fn nears(from: F64, to: F64, share: F64, reached: F64) -> Bool {
+  if from.abs() <= 1000.0 and to.abs() <= 1000.0 and 0.0 <= share <= 1.0 {
+    ((to - reached) - (to - from) * (1.0 - share)).abs() <= 1e-9
+  }
+}
+
 fn blend_chambers(now: Snapshot, next: Snapshot, share: F64) -> List<Chamber> {
+  // Only the gas glides, so no wall or crack shows before its month.
+  claim result.size == now.shell.chambers.size
+  claim every index, chamber in now.shell.chambers {
+    identical(result[index].room, chamber.room) and result[index].crack == chamber.crack
+  }
+
   List.filled_by(now.shell.chambers.size, index => {
     chamber = now.shell.chambers[index]
     Chamber { ..chamber, gas: mix(chamber.gas, next.shell.chambers[index].gas, share) }

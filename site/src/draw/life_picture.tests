@@ -1,7 +1,9 @@
 import test_tabs { css, open_tab }
-import ../helpers { canvas_size, color }
+import ../helpers { FakeLettering, canvas_size, color, read_frame, texts_near }
 import ../rules/examples { worked_example }
+import ../rules/plan { Plan }
 import ../rules/sea { Sea }
+import ./paint { Lettering }
 
 with test_tabs
 
@@ -52,4 +54,57 @@ test "the water lies in the newest chamber, and the food is drawn where the gaug
 
   // The shrimp's back arches just over that point.
   expect [2.0, 4.0, 6.0].any(rise => color(tab, "#stage", food - at(0.0, rise)) == "#9be58a")
+}
+
+// All of its chambers crack in month 30, so by month 31 it has flooded and sunk.
+fn flooding_life() -> Life {
+  Life(Plan(Coil { widening: 28, tightness: 100 }, 16, 8, 8), :reef)
+}
+
+fn weighted(from: Vector, to: Vector, share: F64) -> Vector { from * (1.0 - share) + to * share }
+
+test "the centers, the depth and the gas go evenly from each month's to the next's" {
+  life = flooding_life()
+  for month in -30..144 {
+    (now, next) = (life.at(month), life.at(month + 1))
+    for share in [0.0, 0.25, 0.5, 0.875, 1.0] {
+      seen = glide(life, F64(month) + share)
+      weight = weighted(now.balance.weight_center, next.balance.weight_center, share)
+      lift = weighted(now.balance.lift_center, next.balance.lift_center, share)
+      expect (seen.balance.weight_center - weight).length() < 1e-9
+      expect (seen.balance.lift_center - lift).length() < 1e-9
+      expect seen.depth == F64(now.depth) * (1.0 - share) + F64(next.depth) * share
+      for index, chamber in now.shell.chambers {
+        gas = chamber.gas * (1.0 - share) + next.shell.chambers[index].gas * share
+        expect seen.chambers[index].gas.is_near(gas, 1e-9)
+      }
+    }
+  }
+}
+
+test "as it plays, weight and lift glide toward the next month's"
+    with Lettering = FakeLettering {} {
+  set_time_limit(120s)
+  tab = open_tab("/")
+  tab.set_frame_rate(10)
+  tab.type("Innermost thickness", "8")
+  tab.type("Outermost thickness", "8")
+  tab.click("Hatch it")
+  tab.click("Slow")
+  tab.type("Age", "29")
+  size = canvas_size(tab, "#stage")
+  tab.click("Play")
+  stage = read_frame(tab, during: 1200ms).stage
+
+  // That's five frames to a month. Each arrow's name is 51 pixels from its center.
+  life = flooding_life()
+  (now, next) = (life.at(30).balance, life.at(31).balance)
+  expect (now.lift_center - next.lift_center).length() > 2.0
+  for share in [0.0, 0.2, 0.4, 0.6, 0.8, 1.0] {
+    weight = weighted(now.weight_center, next.weight_center, share)
+    lift = weighted(now.lift_center, next.lift_center, share)
+    camera = follow(life.plan.coil, size, 30.0 + share, 0.25 - (lift - weight).turns())
+    expect texts_near(stage, camera.show(weight) + at(0.0, 51.0), 0.01) == ["weight"]
+    expect texts_near(stage, camera.show(lift) - at(0.0, 51.0), 0.01) == ["lift"]
+  }
 }
