@@ -12,6 +12,13 @@ pub table Trouble | label: Str | color: Literal {
 }
 
 pub fn Trouble.strikes(self, now: Snapshot) -> Bool {
+  // These are README.md's rules, with its numbers written out.
+  spec has_hatched = now.month >= 0
+  claim if self == :sank { result == (has_hatched and now.balance.lift_percent() < 95) }
+  claim if self == :tipped {
+    result == (has_hatched and (now.tilt() - now.food_bearing).abs() > 15)
+  }
+
   match self {
     :sank => now.is_sinking()
     :cracked => now.is_cracking()
@@ -28,11 +35,21 @@ pub fn Spell.ages(self) -> Text {
   if @from == @to { age_text(@from) } else { "{age_text(@from)} to {age_text(@to)}" }
 }
 
-pub fn spells(life: Life, trouble: Trouble) -> List<Spell> {
-  // Every month with this trouble is marked, and no other is.
-  claim every now in life.months {
-    trouble.strikes(now) == result.any(it => it.covers(now.month))
+// Every month with this trouble is marked, and no other is.
+spec fn marks_exactly(found: [Spell], life: Life, trouble: Trouble) -> Bool {
+  every now in life.months {
+    trouble.strikes(now) == found.any(it => it.covers(now.month))
   }
+}
+
+// The spells are in order, with at least a month between one and the next.
+spec fn are_distinct(found: [Spell]) -> Bool {
+  found.all(it => it.from <= it.to)
+    and every index in 1..found.size { found[index - 1].to + 1 < found[index].from }
+}
+
+pub fn spells(life: Life, trouble: Trouble) -> List<Spell> {
+  claim marks_exactly(result, life, trouble) and are_distinct(result)
 
   runs(life.months.map(now => trouble.strikes(now)))
 }
@@ -40,6 +57,7 @@ pub fn spells(life: Life, trouble: Trouble) -> List<Spell> {
 // Takes a flag for each month of a life, and joins the raised ones into spells.
 fn runs(flags: [Bool]) -> List<Spell> {
   claim every index, flag in flags { flag == result.any(it => it.covers(first_month + index)) }
+  claim are_distinct(result)
 
   var found = List<Spell>()
   for index, flag in flags {
@@ -66,10 +84,24 @@ pub data Finding { key trouble: Trouble, spells: List<Spell>, summary: Text, adv
 
 // One finding for each kind of trouble that the life had.
 pub fn findings(life: Life) -> List<Finding> {
+  claim every it in result {
+    marks_exactly(it.spells, life, it.trouble) and are_distinct(it.spells)
+  }
+
+  // No trouble goes unreported, and none is made up.
+  claim every trouble: Trouble {
+    result.any(it => it.trouble == trouble) == life.months.any(now => trouble.strikes(now))
+  }
+
   Trouble.all.filter_map(trouble => finding(life, trouble))
 }
 
 fn finding(life: Life, trouble: Trouble) -> Finding? {
+  claim (result is not none) == life.months.any(now => trouble.strikes(now))
+  claim if result is some(it) {
+    it.trouble == trouble and marks_exactly(it.spells, life, trouble) and are_distinct(it.spells)
+  }
+
   found = spells(life, trouble)
   first = life.at((try found.first()).from)
   months = life.months.count(now => trouble.strikes(now)).with_noun("month", "months")

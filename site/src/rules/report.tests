@@ -2,6 +2,7 @@ import ./coil { Coil }
 import ./examples { first_draft, worked_example }
 import ./plan { Plan }
 import ./sea { Sea }
+import ./sketches { Sketch }
 
 fn advice(plan: Plan, sea: Sea, trouble: Trouble) -> Text {
   finding(Life(plan, sea), trouble)?.advice else "none"
@@ -49,4 +50,30 @@ test "a shell that sank because it flooded is told to mend its cracks" {
   expect advice(thin, :reef, :sank).contains("Mend the cracks first")
   expect advice(thin, :reef, :cracked)
     == "Wall 1 was safe to 200 m, and the animal went to 203 m. Thicken it."
+}
+
+// This works from the plan and the depths alone, and never looks at a chamber.
+test "the report counts the walls that went too deep, and names the first" (
+  sketch: Sketch,
+  sea: Sea,
+) {
+  set_time_limit(120s)
+  plan = sketch.plan()
+  life = Life(plan, sea)
+  var failures = List<(Int, Text)>()
+  for index, wall in plan.walls {
+    safe = wall.thickness * 25
+    now = life.months.first_where(it => it.month >= max(wall.month, 0) and it.depth > safe)
+      else continue
+    story = "Wall {index + 1} was safe to {safe} m, and the animal went to {now.depth} m."
+    failures.push((now.month, story))
+  }
+
+  found = findings(life).first_where(it => it.trouble == :cracked)
+  expect (found is none) == failures.is_empty()
+  if found is some(cracked) {
+    failures.sort_by(it => it.0)
+    expect cracked.summary.starts_with("Cracked {failures.size} chamber")
+    expect cracked.spells[0].from == failures[0].0 and cracked.advice.starts_with(failures[0].1)
+  }
 }
