@@ -107,6 +107,7 @@ pub fn Plan.move_wall(edit self, index: Int, month: Int) {
   require 0 <= index < @walls.size
   claim @walls.size == old @walls.size
   claim every other, wall in @walls { other == index or wall == (old @walls)[other] }
+  claim @walls[index].safe_depth() == (old @walls)[index].safe_depth()
 
   (earliest, latest) = @leeway(index)
   @walls[index].month = month.clamp(earliest, latest)

@@ -1,5 +1,8 @@
 import test_tabs { BrowserTab, css }
-import ../helpers { canvas_size, color, on_chart, open_at_month, point, pull }
+import ../draw/paint { Lettering }
+import ../helpers {
+  FakeLettering, canvas_size, color, on_chart, open_at_month, point, pull, read_frame,
+}
 
 with test_tabs
 
@@ -27,4 +30,12 @@ test "dragging along the chart visits each age, until it's let go" {
   tab.pointer_up()
   point(tab, "#chart", on_chart(tab, 100, 500))
   expect tab.texts(css(".age")) == ["3 yr 5 mo"]
+}
+
+test "each strip has its name between the ends of its scale" with Lettering = FakeLettering {} {
+  set_time_limit(120s)
+  tab = open_at_month(144)
+  scales = read_frame(tab).chart.filter(it => it.place.x < 70.0).sorted_by(it => it.place.y)
+  expect scales.map(it => it.text)
+    == ["0 m", "Depth", "670 m", "100%", "Lift", "80%", "21°", "Tilt", "-20°"]
 }

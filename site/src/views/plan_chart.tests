@@ -1,5 +1,6 @@
 import test_tabs { css, open_tab }
-import ../helpers { click_at, color, on_chart, point, pull }
+import ../draw/paint { Lettering, at }
+import ../helpers { FakeLettering, click_at, color, on_chart, point, pull, read_frame, texts_near }
 
 with test_tabs
 
@@ -66,4 +67,17 @@ test "the last life's troubles are marked under the walls, in their own sea only
   expect color(tab, "#chart", on_chart(tab, 84, 1250)) == "#a58bff"
   tab.click("Ancient sea")
   expect color(tab, "#chart", on_chart(tab, 84, 1250)) != "#a58bff"
+}
+
+test "the scales that a wall is read against are true" with Lettering = FakeLettering {} {
+  set_time_limit(120s)
+  tab = open_tab("/")
+  chart = read_frame(tab).chart
+  for depth in 0..=1250 by 250 {
+    expect texts_near(chart, on_chart(tab, -30, depth) - at(9.0, 0.0), 1.0) == ["{depth} m"]
+  }
+
+  for year in 0..=12 {
+    expect texts_near(chart, on_chart(tab, year * 12, 1250) + at(0.0, 13.0), 1.0) == ["{year} yr"]
+  }
 }
