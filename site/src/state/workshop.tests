@@ -1,5 +1,5 @@
 import codec
-import test_tabs { open_tab }
+import test_tabs { BrowserTab, open_tab }
 
 with test_tabs
 
@@ -30,4 +30,43 @@ test "Undo takes back Show one that works, even after a look at another sea" {
   expect tab.value("Widening") == "30" and tab.is_enabled("Undo")
   tab.click("Undo")
   expect tab.value("Widening") == "41"
+}
+
+// All that can put another plan in place of a person's own, or make a tab forget its steps.
+type Upset = example | start_over | link | link_in_new_tab | other_sea | reload | undo_and_reload
+
+fn upset(tab: BrowserTab, how: Upset) {
+  match how {
+    :example => {
+      tab.click("Show one that works")
+      tab.press_in("Tightness", "left")
+    }
+    :start_over => tab.click("Start over")
+    :link => tab.visit(link(33))
+    :link_in_new_tab => {
+      other = open_tab(link(34))
+      other.press_in("Tightness", "left")
+      other.close()
+    }
+    :other_sea => {
+      tab.click("Ancient sea")
+      tab.click("Reef slope")
+    }
+    :reload => tab.reload()
+    :undo_and_reload => {
+      tab.reload()
+      tab.press("ctrl+z")
+      tab.reload()
+    }
+  }
+}
+
+test "whatever has taken the place of a person's plan, Undo leads back to it" (upsets: [Upset; 4]) {
+  set_time_limit(120s)
+  tab = open_tab("/")
+  tab.set_frame_rate(1)
+  tab.press_in("Widening", "end")
+  for how in upsets { upset(tab, how) }
+  while tab.value("Widening") != "45" and tab.is_enabled("Undo") { tab.press("ctrl+z") }
+  expect tab.value("Widening") == "45"
 }
