@@ -1,29 +1,18 @@
 // The plan that's being worked on. An edit shows at once, and `settle` then makes all the edits of
 // one gesture into a single step for Undo, and saves them.
-import json { Json }
 import storage
 import extra/undo { History }
 import ../rules/age { Month }
 import ../rules/coil { Coil }
-import ../rules/examples { first_draft }
+import ../rules/notebook { Entry, Notebook }
 import ../rules/plan { Plan, Thickness, WallCount }
 import ../rules/sea { Sea }
-
-data Entry { sea: Sea, plan: Plan }
-Entry is Json
-
-data Notebook { sea: Sea = :reef, entries: List<Entry> = [] }
-Notebook is Json
-
-fn Notebook.plan(self, wanted: Sea) -> Plan {
-  @entries.first_where(entry => entry.sea == wanted)?.plan else first_draft(wanted)
-}
 
 live notebook = storage.slot("notebook", Notebook {}, on.outside_change: follow_other_tab())
 
 pub var sea: Sea = @notebook.value.sea
-pub var plan: Plan = @notebook.value.plan(@sea)
-pub var history = History<Plan>.new()
+pub var plan: Plan = @notebook.value.entry(@sea).plan
+pub var history: History<Plan> = saved_history(@notebook.value.entry(@sea))
 var settled: Plan = @plan
 var chosen = @plan.walls.size - 2
 
@@ -55,8 +44,9 @@ pub fn remove_wall() {
 }
 
 pub fn adopt(other: Plan) {
-  @plan = other
   settle()
+  @plan = other
+  settle(is_adopted: true)
 }
 
 // What a pointer is over: a wall, or a place where one could be added.
@@ -84,11 +74,11 @@ pub fn abandon() {
   if @holder.take() is not none { @plan = @settled }
 }
 
-pub fn settle() {
+pub fn settle(is_adopted: Bool = false) {
   @holder = none
   if @plan == @settled { return }
   @history.record(@settled)
-  save()
+  save(is_adopted: is_adopted)
 }
 
 pub fn undo() {
@@ -109,19 +99,29 @@ pub fn choose_sea(next: Sea) {
   load()
 }
 
-fn save() {
+fn save(is_adopted: Bool = false) {
   @settled = @plan
-  entry = Entry { sea: @sea, plan: @plan }
-  @notebook.change(it => it.entries = it.entries.filter(other => other.sea != entry.sea) + [entry])
+  (home, latest) = (@sea, @plan)
+  @notebook.change(it => it.keep(home, latest, is_adopted))
 }
 
 fn load() {
   @holder = none
-  @plan = @notebook.value.plan(@sea)
+  entry = @notebook.value.entry(@sea)
+  @plan = entry.plan
   @settled = @plan
-  @history.clear()
+  @history = saved_history(entry)
+}
+
+fn saved_history(entry: Entry) -> History<Plan> {
+  var steps = History<Plan>.new()
+  for earlier in entry.set_aside {
+    if earlier != entry.plan { steps.record(earlier) }
+  }
+
+  steps
 }
 
 fn follow_other_tab() {
-  if @notebook.value.plan(@sea) != @settled { load() }
+  if @notebook.value.entry(@sea).plan != @settled { load() }
 }

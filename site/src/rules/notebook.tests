@@ -1,0 +1,25 @@
+import ./coil { Coil, Tightness }
+
+fn own(tightness: Tightness) -> Plan { Plan(Coil { widening: 41, tightness }, 2, 10, 10) }
+
+fn set_aside(notebook: Notebook, sea: Sea) -> List<Int> {
+  notebook.entry(sea).set_aside.map(plan => Int(plan.coil.tightness))
+}
+
+test "the last 50 plans that were replaced are set aside, in their own sea" {
+  var notebook = Notebook {}
+  for tightness in 0..=60 { notebook.keep(:reef, own(tightness), true) }
+  notebook.keep(:ancient, own(0), true)
+  expect set_aside(notebook, :reef) == List.filled_by(50, index => 10 + index)
+  expect set_aside(notebook, :ancient) == []
+}
+
+test "an edit sets nothing aside, but going back to an older plan keeps the newer" {
+  var notebook = Notebook {}
+  for tightness in [1, 2] { notebook.keep(:reef, own(tightness), false) }
+  notebook.keep(:reef, own(3), true)
+  notebook.keep(:reef, own(4), false)
+  expect set_aside(notebook, :reef) == [2]
+  notebook.keep(:reef, own(2), false)
+  expect set_aside(notebook, :reef) == [2, 4]
+}
