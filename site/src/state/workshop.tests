@@ -61,12 +61,13 @@ fn upset(tab: BrowserTab, how: Upset) {
   }
 }
 
-test "whatever has taken the place of a person's plan, Undo leads back to it" (upsets: [Upset; 4]) {
+test "whatever has taken the place of a person's plan, Undo leads back to it" {
   set_time_limit(120s)
   tab = open_tab("/")
   tab.set_frame_rate(1)
   tab.press_in("Widening", "end")
-  for how in upsets { upset(tab, how) }
+  upset(tab, each(:example, :start_over, :link))
+  upset(tab, each(:link_in_new_tab, :other_sea, :reload, :undo_and_reload))
   while tab.value("Widening") != "45" and tab.is_enabled("Undo") { tab.press("ctrl+z") }
   expect tab.value("Widening") == "45"
 }
