@@ -84,3 +84,17 @@ test "a damaged notebook gives way to the first draft" {
   tab.visit("/")
   expect readings(tab)[..3] == ["2.8× each turn", "whorls touch", "16 walls"]
 }
+
+test "walls that a slider respaced on its way out and back can be put back by Undo" {
+  tab = open_tab("/")
+  for _ in 0..8 { tab.click("Previous wall") }
+  tab.point_at("How many", 100.0, 11.0)
+  tab.pointer_down()
+  tab.point_at("How many", 200.0, 11.0)
+  tab.point_at("How many", 100.0, 11.0)
+  tab.pointer_up()
+  expect tab.value("How many") == "16" and tab.value("Thickness") == "22"
+  expect tab.is_enabled("Undo")
+  tab.click("Undo")
+  expect tab.value("Thickness") == "14"
+}
