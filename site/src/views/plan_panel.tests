@@ -98,3 +98,54 @@ test "walls that a slider respaced on its way out and back can be put back by Un
   tab.click("Undo")
   expect tab.value("Thickness") == "14"
 }
+
+// Drags a slider's thumb along by each of some distances in turn, and lets go above the slider.
+fn drag_thumb(tab: BrowserTab, label: Str, distances: [F64], is_touch: Bool) {
+  [low, high, level] = [
+    tab.attribute(label, "min"),
+    tab.attribute(label, "max"),
+    some(tab.value(label)),
+  ].filter_map(text => text?.to_float()) else panic("{label} isn't a slider")
+  var x = 8.0 + (tab.bounding_box(label).width - 16.0) * (level - low) / (high - low)
+  if is_touch {
+    tab.finger_down(label, x, 11.0)
+  } else {
+    tab.point_at(label, x, 11.0)
+    tab.pointer_down()
+  }
+
+  for index, distance in distances {
+    x += distance
+    y = if index == 0 { 11.0 } else { -30.0 }
+    if is_touch { tab.finger_move(label, x, y) } else { tab.point_at(label, x, y) }
+  }
+
+  if is_touch { tab.finger_up() } else { tab.pointer_up() }
+}
+
+test "once any slider is let go, whatever it changed is saved, as one step for Undo" {
+  set_time_limit(120s)
+  (is_touch, way_back) = (each(false, true), each(0.0, 60.0))
+  tab = open_tab("/")
+  tab.set_frame_rate(1)
+  tab.press_in("Thickness", "end")
+  labels = [
+    "Widening",
+    "Tightness",
+    "How many",
+    "Innermost thickness",
+    "Outermost thickness",
+    "Sealed at",
+    "Thickness",
+  ]
+  expect tab.count(css("input")) == labels.size
+  for label in labels {
+    (shown, saved) = (readings(tab), tab.stored(:local, "notebook"))
+    drag_thumb(tab, label, [-60.0, way_back], is_touch)
+    has_changed = readings(tab) != shown
+    expect has_changed or way_back > 0.0
+    expect (label, tab.stored(:local, "notebook") != saved) == (label, has_changed)
+    if has_changed { tab.press("ctrl+z") }
+    expect readings(tab) == shown
+  }
+}
