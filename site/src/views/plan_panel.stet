@@ -152,6 +152,7 @@ pub view Tool(label: Str, children: view(), ...button) {
   <button class="ghost icon small" aria-label={label} data-tip={label} ...>children()</button>
 }
 
+// There's no change event if a drag ends where it began, though it may have respaced every wall.
 view Slider(label: Str, reading: Str, low: Int, high: Int, level: Int, on.slide: Int) {
   <label class="slider">
     <span>{label}</span>
@@ -165,6 +166,8 @@ view Slider(label: Str, reading: Str, low: Int, high: Int, level: Int, on.slide:
       value={level}
       on.input={on.slide(value.clamp(low, high))}
       on.change={workshop.settle()}
+      on.pointerup={workshop.settle()}
+      on.pointercancel={workshop.settle()}
     />
   </label>
 }
