@@ -81,3 +81,10 @@ test "the scales that a wall is read against are true" with Lettering = FakeLett
     expect texts_near(chart, on_chart(tab, year * 12, 1250) + at(0.0, 13.0), 1.0) == ["{year} yr"]
   }
 }
+
+test "an unsteady click picks a wall without thinning it" {
+  tab = open_tab("/")
+  pull(tab, "#chart", on_chart(tab, 39, 350), on_chart(tab, 39, 350) + at(1.0, -2.0))
+  tab.pointer_up()
+  expect tab.is_visible("Wall 7 of 16") and tab.value("Thickness") == "14"
+}
