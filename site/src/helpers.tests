@@ -1,6 +1,8 @@
 import test_tabs { BrowserTab, css, open_tab, wait }
 import ./draw/paint { Lettering, Pen }
+import ./rules/coil { Coil }
 import ./rules/vector { Vector }
+import ./views/plan_stage { plan_camera }
 
 // A pixel of a canvas, written as it would be in CSS.
 pub fn color(tab: BrowserTab, canvas: Str, place: Vector) -> Text {
@@ -20,6 +22,12 @@ pub fn on_chart(tab: BrowserTab, month: Int, depth: Int) -> Vector {
     x: 58.0 + (size.x - 78.0) * F64(month + 30) / 174.0,
     y: 10.0 + (size.y - 36.0) * F64(depth) / 1250.0,
   }
+}
+
+// The middle of the wall that the first draft would build in a month.
+pub fn on_shell(tab: BrowserTab, month: Int) -> Vector {
+  coil = Coil { widening: 28, tightness: 100 }
+  plan_camera(coil, canvas_size(tab, "#stage")).spot(coil.rear_at(F64(month)), 0.5)
 }
 
 pub fn point(tab: BrowserTab, canvas: Str, place: Vector) {

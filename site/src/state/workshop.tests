@@ -1,5 +1,7 @@
 import codec
 import test_tabs { BrowserTab, open_tab }
+import ../helpers { on_chart, on_shell, pull }
+import ../rules/vector { polar }
 
 with test_tabs
 
@@ -70,4 +72,17 @@ test "whatever has taken the place of a person's plan, Undo leads back to it" {
   upset(tab, each(:link_in_new_tab, :other_sea, :reload, :undo_and_reload))
   while tab.value("Widening") != "45" and tab.is_enabled("Undo") { tab.press("ctrl+z") }
   expect tab.value("Widening") == "45"
+}
+
+test "on either canvas, a click that slips a little does just what a steady one does" {
+  set_time_limit(120s)
+  tab = open_tab("/")
+  tab.set_frame_rate(1)
+  tab.resize(each(1280, 360), 800)
+  (canvas, place) = each(("#chart", on_chart(tab, 119, 550)), ("#stage", on_shell(tab, 119)))
+  for eighth in 0..8 {
+    pull(tab, canvas, place, place + polar(3.5, F64(eighth) / 8.0))
+    tab.pointer_up()
+    expect tab.is_visible("Wall 14 of 16") and tab.is_disabled("Undo")
+  }
 }

@@ -25,7 +25,7 @@ var hovered: Target? = none
 live planned = planned_chambers(workshop.plan)
 live is_full = workshop.plan.walls.size == most_walls
 
-fn plan_camera(coil: Coil, size: Vector) -> Camera {
+pub fn plan_camera(coil: Coil, size: Vector) -> Camera {
   // The shell sits a little to the left, to leave room for the arms.
   Camera.portrait(coil, at(size.x - min(size.x * 0.17, size.y * 0.24), size.y), at(16.0, 40.0))
 }

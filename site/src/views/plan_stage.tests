@@ -1,16 +1,10 @@
-import test_tabs { BrowserTab, open_tab }
+import test_tabs { open_tab }
 import ../draw/paint { Lettering }
 import ../helpers {
-  FakeLettering, canvas_size, click_at, color, grade_walls, pull, read_frame, texts_near,
+  FakeLettering, click_at, color, grade_walls, on_shell, pull, read_frame, texts_near,
 }
 
 with test_tabs
-
-// The middle of the wall that the first draft would build in a month.
-fn on_shell(tab: BrowserTab, month: Int) -> Vector {
-  coil = Coil { widening: 28, tightness: 100 }
-  plan_camera(coil, canvas_size(tab, "#stage")).spot(coil.rear_at(F64(month)), 0.5)
-}
 
 test "a wall is dragged round the coil, and is drawn where it's dropped" {
   tab = open_tab("/")
