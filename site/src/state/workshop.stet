@@ -7,6 +7,12 @@ import ../rules/coil { Coil }
 import ../rules/notebook { Entry, Notebook }
 import ../rules/plan { Plan, Thickness, WallCount }
 import ../rules/sea { Sea }
+import ../rules/vector { Vector }
+
+// A click may wander this many pixels before it counts as a drag.
+pub const click_slack = 4.0
+
+data Grip { pointer: Int, start: Vector, is_drag: Bool = false }
 
 live notebook = storage.slot("notebook", Notebook {}, on.outside_change: follow_other_tab())
 
@@ -16,8 +22,8 @@ pub var history: History<Plan> = saved_history(@notebook.value.entry(@sea))
 var settled: Plan = @plan
 var chosen = @plan.walls.size - 2
 
-// The id of the pointer that's dragging the selected wall.
-pub var holder: Int? = none
+// The pointer that has hold of the selected wall.
+var holder: Grip? = none
 
 // The plan may have lost walls since one was chosen.
 pub live selected = @chosen.clamp(0, @plan.walls.size - 1)
@@ -61,12 +67,22 @@ pub fn grab(target: Target, event: PointerEvent) -> Bool {
     :gap(month) => if not add_wall(month) { return false }
   }
 
-  @holder = event.id
+  @holder = Grip { pointer: event.id, start: Vector { x: event.x, y: event.y } }
+  true
+}
+
+// Follows a pointer as it moves, and returns whether it's dragging the selected wall.
+pub fn track(event: PointerEvent) -> Bool {
+  grip = @holder else return false
+  if grip.pointer != event.id { return false }
+  distance = (Vector { x: event.x, y: event.y } - grip.start).length()
+  if not grip.is_drag and distance < click_slack { return false }
+  @holder = Grip { ..grip, is_drag: true }
   true
 }
 
 pub fn release(event: PointerEvent) {
-  if @holder == event.id { settle() }
+  if @holder?.pointer == event.id { settle() }
 }
 
 // Takes back a drag that was interrupted.

@@ -40,7 +40,7 @@ pub view PlanChart() {
 
   fn drag(event: PointerEvent) {
     @is_over_wall = target_under(event) is some(:wall(_))
-    if workshop.holder != event.id { return }
+    if not workshop.track(event) { return }
     lane = plan_lane(at(event.width, event.height))
     thickness = lane.value_at(event.y + @offset.y) / F64(meters_per_thickness)
     workshop.move_wall(nearest_month(time_at(event.x + @offset.x, event.width)))

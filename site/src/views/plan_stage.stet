@@ -17,10 +17,6 @@ import ./plan_panel { Tool }
 
 const grab_distance = 9.0
 
-// A click may wander this many pixels before it counts as a drag.
-const click_slack = 4.0
-
-var pressed_at: Vector? = none
 var hovered: Target? = none
 live planned = planned_chambers(workshop.plan)
 live is_full = workshop.plan.walls.size == most_walls
@@ -69,14 +65,10 @@ fn target_under(event: PointerEvent) -> Target? {
 
 fn press(event: PointerEvent) {
   target = target_under(event) else return
-  if not workshop.grab(target, event) { return }
-  @hovered = :wall(workshop.selected)
-  @pressed_at = at(event.x, event.y)
+  if workshop.grab(target, event) { @hovered = :wall(workshop.selected) }
 }
 
 fn drag(event: PointerEvent) {
-  if @pressed_at is some(start) and (start - at(event.x, event.y)).length() < click_slack { return }
-  @pressed_at = none
   (earliest, latest) = workshop.plan.leeway(workshop.selected)
   camera = plan_camera(workshop.plan.coil, at(event.width, event.height))
   workshop.move_wall(month_under(camera, earliest, latest, event))
@@ -93,7 +85,7 @@ pub view PlanStage() {
       on.mount={await paint.animate(element, draw_plan)}
       on.pointerdown={press(event)}
       on.pointermove={
-        if workshop.holder == event.id { drag(event) } else { @hovered = target_under(event) }
+        if workshop.track(event) { drag(event) } else { @hovered = target_under(event) }
       }
       on.pointerup={workshop.release(event)}
       on.pointercancel={workshop.abandon()}
