@@ -1,4 +1,4 @@
-import test_tabs { css, open_tab, wait }
+import test_tabs { BrowserTab, css, open_tab, wait }
 
 with test_tabs
 
@@ -48,4 +48,19 @@ test "random use doesn't break the page" {
   tab = open_tab("/")
   tab.set_frame_rate(4)
   tab.run_random_steps(60)
+}
+
+fn swipe_up(tab: BrowserTab, target: Str, x: F64, y: F64) {
+  tab.finger_down(target, x, y)
+  tab.finger_move(target, x + 10.0, y - 100.0)
+  tab.finger_up()
+  expect tab.bounding_box(css("h1")).y < 0.0
+}
+
+test "on a phone, scrolling down to the report doesn't leave the cutaway" {
+  tab = open_tab("/")
+  tab.resize(360, 740)
+  tab.click("Cutaway")
+  swipe_up(tab, css("#chart"), 200.0, 120.0)
+  expect tab.texts(css("h2")) == ["A life that left its marks"]
 }
