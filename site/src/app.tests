@@ -64,3 +64,23 @@ test "on a phone, scrolling down to the report doesn't leave the cutaway" {
   swipe_up(tab, css("#chart"), 200.0, 120.0)
   expect tab.texts(css("h2")) == ["A life that left its marks"]
 }
+
+test "a swipe that scrolls the page does nothing else" {
+  set_time_limit(120s)
+  (scene, target, x, y) = each(
+    ("Plan", css("#stage"), 150.0, 120.0),
+    ("Plan", "How many", 250.0, 11.0),
+    ("Life", css("#stage"), 150.0, 120.0),
+    ("Life", css("#chart"), 200.0, 120.0),
+    ("Cutaway", css("#stage"), 150.0, 120.0),
+    ("Cutaway", css("#chart"), 100.0, 120.0),
+  )
+  tab = open_tab("/")
+  tab.resize(360, 740)
+  tab.set_frame_rate(4)
+  tab.click(scene)
+  if scene == "Life" { tab.type("Age", "10") }
+  shown = tab.screen()
+  swipe_up(tab, target, x, y)
+  expect tab.screen() == shown and tab.stored(:local, "notebook") is none
+}
