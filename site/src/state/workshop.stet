@@ -12,7 +12,7 @@ import ../rules/vector { Vector }
 // A click may wander this many pixels before it counts as a drag.
 pub const click_slack = 4.0
 
-data Grip { pointer: Int, start: Vector, is_drag: Bool = false }
+data Grip { pointer: Int, start: Vector, chosen_before: Int, is_drag: Bool = false }
 
 live notebook = storage.slot("notebook", Notebook {}, on.outside_change: follow_other_tab())
 
@@ -62,12 +62,13 @@ pub type Target = wall(index: Int) | gap(month: Month)
 pub fn grab(target: Target, event: PointerEvent) -> Bool {
   if event.button != 0 or @holder is not none { return false }
   settle()
+  chosen_before = @chosen
   match target {
     :wall(index) => select(index)
     :gap(month) => if not add_wall(month) { return false }
   }
 
-  @holder = Grip { pointer: event.id, start: Vector { x: event.x, y: event.y } }
+  @holder = Grip { pointer: event.id, start: Vector { x: event.x, y: event.y }, chosen_before }
   true
 }
 
@@ -85,9 +86,15 @@ pub fn release(event: PointerEvent) {
   if @holder?.pointer == event.id { settle() }
 }
 
-// Takes back a drag that was interrupted.
+// Takes back a drag, and leaves its wall selected.
 pub fn abandon() {
   if @holder.take() is not none { @plan = @settled }
+}
+
+// Takes back all that a touch did before the browser claimed it, usually to scroll.
+pub fn cancel_touch() {
+  if @holder.take() is some(grip) { @chosen = grip.chosen_before }
+  @plan = @settled
 }
 
 pub fn settle(is_adopted: Bool = false) {

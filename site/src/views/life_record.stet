@@ -2,20 +2,42 @@
 import browser
 import ../draw/chart { time_at }
 import ../draw/life_chart { draw_life_chart }
-import ../draw/paint { Pen }
+import ../draw/paint { Pen, at }
 import ../rules/age { nearest_month }
 import ../rules/vector { Vector }
 import ../state/playback
+import ../state/workshop { click_slack }
 
 fn draw(pen: Pen, size: Vector, _clock: F64) {
   draw_life_chart(pen, size, playback.life, playback.month)
 }
 
+fn visit(event: PointerEvent) { playback.visit(nearest_month(time_at(event.x, event.width))) }
+
 pub view LifeRecord() {
   var is_held = false
 
+  // A finger may have come down to scroll, so it does nothing until it goes sideways or is lifted.
+  var touched_at: Vector? = none
+
+  fn press(event: PointerEvent) {
+    if event.button != 0 { return }
+    if event.touch or event.pen { @touched_at = at(event.x, event.y) } else { @is_held = true }
+    scrub(event)
+  }
+
   fn scrub(event: PointerEvent) {
-    if @is_held { playback.visit(nearest_month(time_at(event.x, event.width))) }
+    if @touched_at is some(start) {
+      moved = at(event.x, event.y) - start
+      if moved.x.abs() > max(moved.y.abs(), click_slack) { @is_held = true }
+    }
+
+    if @is_held { visit(event) }
+  }
+
+  fn let_go() {
+    @is_held = false
+    @touched_at = none
   }
 
   <figure class="chart">
@@ -33,13 +55,13 @@ pub view LifeRecord() {
       role="img"
       aria-label="Depth, lift and tilt, by age"
       on.mount={await paint.animate(element, draw)}
-      on.pointerdown={
-        @is_held = event.button == 0
-        scrub(event)
-      }
+      on.pointerdown={press(event)}
       on.pointermove={scrub(event)}
-      on.pointerup={@is_held = false}
-      on.pointercancel={@is_held = false}
+      on.pointerup={
+        if @touched_at is not none { visit(event) }
+        let_go()
+      }
+      on.pointercancel={let_go()}
     ></canvas>
   </figure>
 }

@@ -32,6 +32,17 @@ test "dragging along the chart visits each age, until it's let go" {
   expect tab.texts(css(".age")) == ["3 yr 5 mo"]
 }
 
+test "a finger visits an age by a tap, or by sliding along the chart" {
+  tab = open_at_month(0)
+  (first, second) = (on_chart(tab, 10, 500), on_chart(tab, 41, 500))
+  tab.finger_down(css("#chart"), first.x, first.y)
+  tab.finger_up()
+  expect tab.texts(css(".age")) == ["10 mo"]
+  tab.finger_down(css("#chart"), first.x, first.y)
+  tab.finger_move(css("#chart"), second.x, second.y)
+  expect tab.texts(css(".age")) == ["3 yr 5 mo"]
+}
+
 test "each strip has its name between the ends of its scale" with Lettering = FakeLettering {} {
   set_time_limit(120s)
   tab = open_at_month(144)

@@ -65,7 +65,7 @@ pub view PlanChart() {
       on.pointerdown={press(event)}
       on.pointermove={drag(event)}
       on.pointerup={workshop.release(event)}
-      on.pointercancel={workshop.abandon()}
+      on.pointercancel={workshop.cancel_touch()}
     ></canvas>
   </figure>
 }

@@ -167,7 +167,7 @@ view Slider(label: Str, reading: Str, low: Int, high: Int, level: Int, on.slide:
       on.input={on.slide(value.clamp(low, high))}
       on.change={workshop.settle()}
       on.pointerup={workshop.settle()}
-      on.pointercancel={workshop.settle()}
+      on.pointercancel={workshop.cancel_touch()}
     />
   </label>
 }

@@ -88,7 +88,7 @@ pub view PlanStage() {
         if workshop.track(event) { drag(event) } else { @hovered = target_under(event) }
       }
       on.pointerup={workshop.release(event)}
-      on.pointercancel={workshop.abandon()}
+      on.pointercancel={workshop.cancel_touch()}
       on.pointerleave={@hovered = none}
     ></canvas>
     <PlanTools/>
