@@ -1,7 +1,7 @@
 import test_tabs { open_tab }
 import ../draw/paint { Lettering }
 import ../helpers {
-  FakeLettering, click_at, color, grade_walls, on_shell, pull, read_frame, texts_near,
+  FakeLettering, canvas_size, click_at, color, grade_walls, on_shell, pull, read_frame, texts_near,
 }
 
 with test_tabs
@@ -46,4 +46,15 @@ test "each chamber that has room shows its own wall's safe depth"
 
   tab.type("Thickness", "3")
   expect texts_near(read_frame(tab).stage, on_shell(tab, 125), 20.0) == ["75 m"]
+}
+
+test "on a large screen, a click near a chamber's rim adds a wall" {
+  tab = open_tab("/")
+  tab.set_frame_rate(1)
+  tab.resize(1920, 1200)
+  tab.type("Widening", "45")
+  coil = Coil { widening: 45, tightness: 100 }
+  camera = plan_camera(coil, canvas_size(tab, "#stage"))
+  click_at(tab, "#stage", camera.spot(coil.rear_at(137.5), 0.875))
+  expect tab.value("How many") == "17"
 }
