@@ -9,7 +9,7 @@ import ../draw/shell_picture { draw_safe_depths, draw_shell, draw_wall }
 import ../rules/age { Month, first_month, last_month }
 import ../rules/coil { Coil, adult_turns }
 import ../rules/examples { first_draft, worked_example }
-import ../rules/plan { most_walls }
+import ../rules/plan { Plan, most_walls }
 import ../rules/shell { planned_chambers }
 import ../rules/vector { Vector }
 import ../state/workshop { Target }
@@ -50,13 +50,13 @@ fn month_under(camera: Camera, from: Month, to: Month, event: PointerEvent) -> M
   months.min_by(month => distance_to_wall(camera, month, event)) else from
 }
 
-fn target_under(event: PointerEvent) -> Target? {
-  camera = plan_camera(workshop.plan.coil, at(event.width, event.height))
-  distances = workshop.plan.walls.map(wall => distance_to_wall(camera, wall.month, event))
+fn target_under(plan: Plan, event: PointerEvent) -> Target? {
+  camera = plan_camera(plan.coil, at(event.width, event.height))
+  distances = plan.walls.map(wall => distance_to_wall(camera, wall.month, event))
   least = try distances.min()
   if least <= grab_distance { return :wall(try distances.find(least)) }
   month = month_under(camera, first_month, last_month, event)
-  if @is_full or distance_to_wall(camera, month, event) > grab_distance {
+  if plan.walls.size == most_walls or distance_to_wall(camera, month, event) > grab_distance {
     none
   } else {
     :gap(month)
@@ -64,7 +64,7 @@ fn target_under(event: PointerEvent) -> Target? {
 }
 
 fn press(event: PointerEvent) {
-  target = target_under(event) else return
+  target = target_under(workshop.plan, event) else return
   if workshop.grab(target, event) { @hovered = :wall(workshop.selected) }
 }
 
@@ -85,7 +85,11 @@ pub view PlanStage() {
       on.mount={await paint.animate(element, draw_plan)}
       on.pointerdown={press(event)}
       on.pointermove={
-        if workshop.track(event) { drag(event) } else { @hovered = target_under(event) }
+        if workshop.track(event) {
+          drag(event)
+        } else {
+          @hovered = target_under(workshop.plan, event)
+        }
       }
       on.pointerup={workshop.release(event)}
       on.pointercancel={workshop.cancel_touch()}

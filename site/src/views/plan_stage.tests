@@ -3,6 +3,7 @@ import ../draw/paint { Lettering }
 import ../helpers {
   FakeLettering, canvas_size, click_at, color, grade_walls, on_shell, pull, read_frame, texts_near,
 }
+import ../rules/sketches { Sketch }
 
 with test_tabs
 
@@ -57,4 +58,29 @@ test "on a large screen, a click near a chamber's rim adds a wall" {
   camera = plan_camera(coil, canvas_size(tab, "#stage"))
   click_at(tab, "#stage", camera.spot(coil.rear_at(137.5), 0.875))
   expect tab.value("How many") == "17"
+}
+
+type Percent = Int where 0 <= it <= 100
+
+test "at any size, every place between the walls takes a click, and the sea doesn't" (
+  sketch: Sketch,
+  across: Percent,
+) {
+  set_time_limit(120s)
+  plan = sketch.plan()
+  for size in [at(342.0, 304.0), at(882.0, 487.0), at(1362.0, 819.0)] {
+    camera = plan_camera(plan.coil, size)
+    for month in -22..144 by 15 {
+      place = camera.spot(plan.coil.rear_at(F64(month) + 0.5), F64(across) / 100.0)
+      expect target_under(plan, pointer_at(place, size)) is not none
+    }
+
+    rim = camera.spot(plan.coil.rear_at(144.0 - F64(across) / 5.0), 1.0)
+    sea = rim + (rim - camera.axis) * (size.y * 0.04 / (rim - camera.axis).length())
+    expect target_under(plan, pointer_at(sea, size)) is none
+  }
+}
+
+fn pointer_at(place: Vector, size: Vector) -> PointerEvent {
+  PointerEvent { x: place.x, y: place.y, width: size.x, height: size.y }
 }
