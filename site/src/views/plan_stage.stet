@@ -50,13 +50,21 @@ fn month_under(camera: Camera, from: Month, to: Month, event: PointerEvent) -> M
   months.min_by(month => distance_to_wall(camera, month, event)) else from
 }
 
+fn rim_at(camera: Camera, month: Int) -> Vector {
+  camera.spot(camera.coil.rear_at(F64(month)), 1.0)
+}
+
 fn target_under(plan: Plan, event: PointerEvent) -> Target? {
   camera = plan_camera(plan.coil, at(event.width, event.height))
   distances = plan.walls.map(wall => distance_to_wall(camera, wall.month, event))
   least = try distances.min()
   if least <= grab_distance { return :wall(try distances.find(least)) }
   month = month_under(camera, first_month, last_month, event)
-  if plan.walls.size == most_walls or distance_to_wall(camera, month, event) > grab_distance {
+
+  // In a large picture, one month's wall is a long way from the next's.
+  stride = (rim_at(camera, month) - rim_at(camera, month - 1)).length()
+  reach = max(grab_distance, stride * 0.6)
+  if plan.walls.size == most_walls or distance_to_wall(camera, month, event) > reach {
     none
   } else {
     :gap(month)
