@@ -163,3 +163,16 @@ test "each callout gives the ages of the mark that it points to" with Lettering 
     expect has_line(tab, onward) and not has_line(tab, onward + at(0.0, 4.0))
   }
 }
+
+test "a young shell's sinking isn't hidden by its tipping" {
+  tab = open_tab("/")
+  tab.click("Twilight deep")
+  tab.click("Cutaway")
+  expect tab.texts(css(".pill")) == ["1 yr 2 mo", "0 mo to 12 yr"]
+  camera = cutaway_camera(Coil { widening: 32, tightness: 50 }, canvas_size(tab, "#stage"))
+  across = List.filled_by(
+    21,
+    step => color(tab, "#stage", camera.spot(1.5 + 13.9 / 72.0, F64(step) / 20.0)),
+  )
+  expect across.has("#ffc53d") and across.has("#a58bff")
+}
