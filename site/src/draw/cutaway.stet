@@ -7,7 +7,7 @@ import ../rules/life { Life }
 import ../rules/report { Finding, Spell, Trouble }
 import ../rules/vector { Vector }
 import ./camera { Camera }
-import ./paint { Pen, at, ink, ivory }
+import ./paint { Pen, at, curve, ink, ivory, mix }
 import ./shell_picture { draw_safe_depths, draw_shell }
 
 const callouts_per_trouble = 3
@@ -18,6 +18,11 @@ table track(trouble: Trouble) -> F64 {
   :tipped  => 0.88
   :sank    => 0.74
   :cracked => 0.58
+}
+
+// Where a trouble at an age, in months, is marked.
+fn mark_at(camera: Camera, trouble: Trouble, age: F64) -> Vector {
+  camera.spot(mouth_at(age), track(trouble))
 }
 
 pub fn cutaway_camera(coil: Coil, size: Vector) -> Camera {
@@ -50,9 +55,10 @@ fn draw_backdrop(pen: Pen, size: Vector) {
 }
 
 fn draw_mark(pen: Pen, camera: Camera, trouble: Trouble, spell: Spell) {
-  (from, to) = (mouth_at(F64(spell.from) - 0.2), mouth_at(F64(spell.to)))
-  points = camera.along(from, to, track(trouble))
-  width = (camera.width(from) * 0.11).clamp(3.5, 7.0)
+  (from, to) = (F64(spell.from) - 0.2, F64(spell.to))
+  points =
+    curve((spell.to - spell.from) * 2 + 1, share => mark_at(camera, trouble, mix(from, to, share)))
+  width = (camera.width(mouth_at(from)) * 0.11).clamp(3.5, 7.0)
   paint.line(pen, points, ink, width + 3.0)
   paint.line(pen, points, trouble.color, width)
 }
@@ -91,7 +97,7 @@ fn callouts(camera: Camera, findings: [Finding]) -> List<Callout> {
 
   claim every callout in result {
     middle = F64(callout.spell.from + callout.spell.to) / 2.0
-    identical(callout.anchor, camera.spot(mouth_at(middle), track(callout.trouble)))
+    identical(callout.anchor, mark_at(camera, callout.trouble, middle))
   }
 
   var all = List<Callout>()
@@ -99,7 +105,7 @@ fn callouts(camera: Camera, findings: [Finding]) -> List<Callout> {
     var longest = finding.spells.sorted_by(spell => spell.from - spell.to)
     longest.truncate(callouts_per_trouble)
     for spell in longest {
-      anchor = camera.spot(mouth_at(F64(spell.from + spell.to) / 2.0), track(finding.trouble))
+      anchor = mark_at(camera, finding.trouble, F64(spell.from + spell.to) / 2.0)
       all.push(Callout { trouble: finding.trouble, spell, anchor })
     }
   }
