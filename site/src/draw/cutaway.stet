@@ -13,16 +13,26 @@ import ./shell_picture { draw_safe_depths, draw_shell }
 const callouts_per_trouble = 3
 const callout_width = 170.0
 
-// Each trouble has its own track, this far across the tube, so that none hides another.
-table track(trouble: Trouble) -> F64 {
-  :tipped  => 0.88
-  :sank    => 0.74
-  :cracked => 0.58
+// In pixels. That's room for the thinnest mark and its outline.
+const least_track_gap = 5.0
+
+// Each trouble has its own track, so that none hides another. This gives how far across the tube it
+// is, and how many tracks lie outside it.
+table track(trouble: Trouble) -> (F64, F64) {
+  :tipped  => (0.88, 0.0)
+  :sank    => (0.74, 1.0)
+  :cracked => (0.58, 2.0)
 }
 
-// Where a trouble at an age, in months, is marked.
+// Where a trouble at an age, in months, is marked. If the tube is too narrow for the tracks, they
+// spread toward the axis, but stop short of it.
 fn mark_at(camera: Camera, trouble: Trouble, age: F64) -> Vector {
-  camera.spot(mouth_at(age), track(trouble))
+  (turns, (share, outside)) = (mouth_at(age), track(trouble))
+  arm = camera.spot(turns, share) - camera.axis
+  room = (track(:tipped).0 - share) * camera.width(turns)
+  shortfall = max(outside * least_track_gap - room, 0.0)
+  distance = max(arm.length() - shortfall, (3.0 - outside) * least_track_gap)
+  camera.axis + arm * (distance / arm.length())
 }
 
 pub fn cutaway_camera(coil: Coil, size: Vector) -> Camera {
@@ -37,12 +47,12 @@ pub fn draw_cutaway(pen: Pen, size: Vector, life: Life, findings: [Finding]) {
   draw_backdrop(pen, size)
   draw_shell(pen, camera, chambers, adult_turns)
   if has_callouts(size) { draw_callouts(pen, size, callouts(camera, findings)) }
+  draw_birthdays(pen, camera)
   for finding in findings {
     for spell in finding.spells { draw_mark(pen, camera, finding.trouble, spell) }
   }
 
   draw_safe_depths(pen, camera, chambers, across: 0.42)
-  draw_birthdays(pen, camera)
 }
 
 fn draw_backdrop(pen: Pen, size: Vector) {
