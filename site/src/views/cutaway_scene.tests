@@ -176,3 +176,26 @@ test "a young shell's sinking isn't hidden by its tipping" {
   )
   expect across.has("#ffc53d") and across.has("#a58bff")
 }
+
+// The contrast between the lightest and the darkest pixel along the middle of a chamber's depth,
+// as a ratio of luminances. Text needs 3 to 1 at the very least.
+fn depth_contrast(tab: BrowserTab, coil: Coil, from: Int, to: Int) -> F64 {
+  turns = (coil.rear_at(F64(from)) + coil.rear_at(F64(to))) / 2.0
+  middle = cutaway_camera(coil, canvas_size(tab, "#stage")).spot(turns, 0.42)
+  luminances = List
+    .filled_by(16, step => {
+      pixel = tab.color_at(css("#stage"), middle.x + F64(step - 8), middle.y)
+      (F64(pixel.r * 2 + pixel.g * 7 + pixel.b) / 2550.0).pow(2.2) + 0.05
+    })
+    .sorted()
+  luminances[15] / luminances[0]
+}
+
+test "the safe depth can be read in a chamber that's nearly half drained" {
+  tab = open_tab("/")
+  tab.set_frame_rate(1)
+  tab.resize(1280, 800, pixel_ratio: 2.0)
+  tab.click("Twilight deep")
+  tab.click("Cutaway")
+  expect depth_contrast(tab, Coil { widening: 32, tightness: 50 }, 135, 142) >= 3.0
+}
