@@ -199,3 +199,20 @@ test "the safe depth can be read in a chamber that's nearly half drained" {
   tab.click("Cutaway")
   expect depth_contrast(tab, Coil { widening: 32, tightness: 50 }, 135, 142) >= 3.0
 }
+
+test "a safe depth can be read at any level of water, and in a flooded chamber" {
+  set_time_limit(120s)
+  tab = open_tab("/")
+  tab.set_frame_rate(1)
+  tab.click("Twilight deep")
+  for _ in 15..24 { tab.click("Next wall") }
+
+  // The wall before the last is in month 135. The later the last is, the less of its room is
+  // drained.
+  sealed = each(140, 142, 144)
+  tab.type("Sealed at", "{sealed}")
+  tab.type("Thickness", each("2", "35"))
+  tab.resize(1280, 800, pixel_ratio: 2.0)
+  tab.click("Cutaway")
+  expect depth_contrast(tab, Coil { widening: 32, tightness: 50 }, 135, sealed) >= 3.0
+}
