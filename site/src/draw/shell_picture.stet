@@ -107,11 +107,9 @@ pub fn draw_safe_depths(pen: Pen, camera: Camera, chambers: [Chamber], across: F
     length = (camera.spot(room.to, across) - camera.spot(room.from, across)).length()
     if length < 40.0 or camera.width(room.from) < 52.0 { continue }
     place = camera.spot(mix(room.from, room.to, 0.5), across)
-    paint.label(
-      pen,
-      "{room.wall.safe_depth()} m",
-      place,
-      if chamber.gas < 0.5 { ivory } else { ink },
-    )
+
+    // Ink shows on both pearl and clear water, wherever the line between them falls.
+    is_flooded = chamber.crack is not none and chamber.gas == 0.0
+    paint.label(pen, "{room.wall.safe_depth()} m", place, if is_flooded { ivory } else { ink })
   }
 }
