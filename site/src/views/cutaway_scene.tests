@@ -216,3 +216,14 @@ test "a safe depth can be read at any level of water, and in a flooded chamber" 
   tab.click("Cutaway")
   expect depth_contrast(tab, Coil { widening: 32, tightness: 50 }, 135, sealed) >= 3.0
 }
+
+test "a chamber that cracks in the very last month is drawn flooded too" {
+  tab = open_tab("/")
+  tab.click("Next wall")
+  tab.type("Sealed at", "144")
+  tab.type("Thickness", "2")
+  tab.click("Cutaway")
+  expect tab.texts(css(".cracked .pill")) == ["6 yr 8 mo", "12 yr"]
+  camera = draft_camera(tab)
+  expect color(tab, "#stage", camera.spot(camera.coil.rear_at(132.5), 0.96)) == "#5a2a44"
+}
