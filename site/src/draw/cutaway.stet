@@ -42,6 +42,10 @@ pub fn cutaway_camera(coil: Coil, size: Vector) -> Camera {
 fn has_callouts(size: Vector) -> Bool { size.x >= 680.0 }
 
 pub fn draw_cutaway(pen: Pen, size: Vector, life: Life, findings: [Finding]) {
+  claim before draw_shell(_, _, drawn, _, _) {
+    every chamber in drawn { chamber.crack is none or chamber.gas == 0.0 }
+  }
+
   camera = cutaway_camera(life.plan.coil, size)
   chambers = life.at(last_month).shell.chambers
   draw_backdrop(pen, size)
