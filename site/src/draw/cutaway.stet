@@ -5,6 +5,7 @@ import ../rules/age { last_month }
 import ../rules/coil { Coil, adult_turns, mouth_at }
 import ../rules/life { Life }
 import ../rules/report { Finding, Spell, Trouble }
+import ../rules/shell { Chamber }
 import ../rules/vector { Vector }
 import ./camera { Camera }
 import ./paint { Pen, at, curve, ink, ivory, mix }
@@ -47,7 +48,7 @@ pub fn draw_cutaway(pen: Pen, size: Vector, life: Life, findings: [Finding]) {
   }
 
   camera = cutaway_camera(life.plan.coil, size)
-  chambers = life.at(last_month).shell.chambers
+  chambers = life.at(last_month).shell.chambers.map(flood_if_cracked)
   draw_backdrop(pen, size)
   draw_shell(pen, camera, chambers, adult_turns)
   if has_callouts(size) { draw_callouts(pen, size, callouts(camera, findings)) }
@@ -57,6 +58,11 @@ pub fn draw_cutaway(pen: Pen, size: Vector, life: Life, findings: [Finding]) {
   }
 
   draw_safe_depths(pen, camera, chambers, across: 0.42)
+}
+
+// A chamber that cracked in the last month has had no time to fill.
+fn flood_if_cracked(chamber: Chamber) -> Chamber {
+  if chamber.crack is none { chamber } else { Chamber { ..chamber, gas: 0.0 } }
 }
 
 fn draw_backdrop(pen: Pen, size: Vector) {
