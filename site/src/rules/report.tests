@@ -77,3 +77,18 @@ test "the report counts the walls that went too deep, and names the first" (
     expect cracked.spells[0].from == failures[0].0 and cracked.advice.starts_with(failures[0].1)
   }
 }
+
+test "a wall that its food would crack anyway isn't blamed on sinking alone" {
+  // These are safe to 200 m, and the food goes down to 520 m.
+  expect advice(Plan(Coil { widening: 30, tightness: 100 }, 6, 8, 8), :reef, :cracked)
+    .ends_with("Thicken it.")
+}
+
+test "Twilight deep's first draft isn't told to do what would wreck it" {
+  (coil, said) = (first_draft(:twilight).coil, advice(first_draft(:twilight), :twilight, :sank))
+  for changed in [Plan(coil, 24, 39, 39), Plan(coil, 23, 40, 40)] {
+    expect Life(changed, :twilight).months.count(now => now.is_sinking()) > 80
+  }
+
+  expect not said.contains("Thin") and not said.contains("fewer")
+}
