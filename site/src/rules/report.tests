@@ -1,6 +1,6 @@
 import ./coil { Coil }
 import ./examples { first_draft, worked_example }
-import ./plan { Plan }
+import ./plan { Plan, Wall, WallCount }
 import ./sea { Sea }
 import ./sketches { Sketch }
 
@@ -91,4 +91,59 @@ test "Twilight deep's first draft isn't told to do what would wreck it" {
   }
 
   expect not said.contains("Thin") and not said.contains("fewer")
+}
+
+fn bears_its_food(wall: Wall, sea: Sea) -> Bool {
+  List
+    .filled_by(145 - wall.month, later => sea.food_depth(wall.month + later))
+    .all(depth => depth <= wall.thickness * 25)
+}
+
+test "a cracked wall is to be thickened just when staying afloat wouldn't save it" (
+  sketch: Sketch,
+  sea: Sea,
+) {
+  set_time_limit(120s)
+  plan = sketch.plan()
+  said = advice(plan, sea, :cracked)
+  for index, wall in plan.walls {
+    if said.starts_with("Wall {index + 1} ") {
+      expect said.contains("Thicken") == not bears_its_food(wall, sea)
+    }
+  }
+}
+
+// The plans that come of following each remedy for heavy walls that a report names.
+fn remedies(said: Str, plan: Plan, sea: Sea) -> List<Plan> {
+  var looser = plan, thinner = plan
+  looser.coil.tightness = max(plan.coil.tightness - 10, 0)
+  for index, wall in plan.walls {
+    thin = Wall { ..wall, thickness: max(wall.thickness - 1, 2) }
+    if bears_its_food(thin, sea) { thinner.set_thickness(index, thin.thickness) }
+  }
+
+  thickness = plan.walls[0].thickness
+  fewer = Plan(plan.coil, max(plan.walls.size - 1, 2), thickness, thickness)
+  [("loosen", looser), ("thin", thinner), ("fewer", fewer)]
+    .filter(it => said.lower_ascii().contains(it.0))
+    .map(it => it.1)
+}
+
+type Heavy = Int where 30 <= it <= 50
+
+test "each remedy for heavy walls gives more lift at the age when it sank" (
+  coil: Coil,
+  count: WallCount,
+  thickness: Heavy,
+  sea: Sea,
+) {
+  set_time_limit(120s)
+  plan = Plan(coil, count, thickness, thickness)
+  life = Life(plan, sea)
+  sank = finding(life, :sank) else return
+  before = life.at(sank.spells[0].from).balance
+  for changed in remedies(sank.advice, plan, sea) {
+    after = Life(changed, sea).at(sank.spells[0].from).balance
+    expect after.lift / after.weight > before.lift / before.weight
+  }
 }
