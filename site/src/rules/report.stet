@@ -3,6 +3,7 @@ import math
 import ./age { Month, age_text, first_month, last_month }
 import ./balance { wall_weight }
 import ./life { Life, Snapshot }
+import ./plan { meters_per_thickness }
 import ./shell { sea_water }
 
 pub table Trouble | label: Str | color: Literal {
@@ -107,7 +108,7 @@ fn finding(life: Life, trouble: Trouble) -> Finding? {
   months = life.months.count(now => trouble.strikes(now)).with_noun("month", "months")
   cracks = life.at(last_month).shell.chambers.count(chamber => chamber.crack is not none)
   (summary, advice) = match trouble {
-    :sank => ("Sank for {months}", sinking_advice(first))
+    :sank => ("Sank for {months}", sinking_advice(first, life))
     :cracked => ("Cracked {cracks.with_noun("chamber", "chambers")}", cracking_advice(first, life))
     :tipped => ("Tipped from its food for {months}", tipping_advice(first))
   }
@@ -116,14 +117,34 @@ fn finding(life: Life, trouble: Trouble) -> Finding? {
 }
 
 // One trouble brings on others, so each piece of advice is about the first time that it struck.
-fn sinking_advice(now: Snapshot) -> Text {
+fn sinking_advice(now: Snapshot, life: Life) -> Text {
+  walls = now.shell.chambers.map(chamber => chamber.room.wall)
+  can_thin =
+    walls.any(it => it.safe_depth() - meters_per_thickness >= life.sea.deepest_from(it.month))
+  remedy = lighten(can_thin, would_loosening_help(now, life))
   if now.shell.chambers.any(chamber => chamber.crack is not none and chamber.gas == 0.0) {
     "Flooded chambers cost it lift. Mend the cracks first."
-  } else if would_more_walls_help(now) {
-    "It outgrew its lift while it waited for the next chamber. Put walls closer together before these ages."
+  } else if not would_more_walls_help(now) and remedy is some(words) {
+    "Its walls were too heavy. {words}"
   } else {
-    "Its walls were too heavy. Thin them, use fewer, or loosen the coil to make them smaller."
+    "It outgrew its lift while it waited for the next chamber. Put walls closer together before these ages."
   }
+}
+
+table lighten(can_thin: Bool, can_loosen: Bool) -> Str? {
+  true  | true  => "Thin those with depth to spare, or loosen the coil to make them smaller."
+  true  | false => "Thin those with depth to spare."
+  false | true  => "Loosen the coil to make them smaller."
+  false | false => none
+}
+
+// A looser coil has smaller walls, but more outer shell for the gas that it holds. So this tries
+// it.
+fn would_loosening_help(now: Snapshot, life: Life) -> Bool {
+  var looser = copy life.plan
+  looser.coil.tightness = max(looser.coil.tightness - 10, 0)
+  tried = Life(looser, life.sea).at(now.month).balance
+  tried.lift / tried.weight > now.balance.lift / now.balance.weight
 }
 
 // Closer walls leave less space waiting to be drained, but they add weight. They pay if the share
@@ -139,7 +160,8 @@ fn cracking_advice(now: Snapshot, life: Life) -> Text {
   chambers = now.shell.chambers
   index = chambers.find_where(it => it.crack?.month == now.month) else panic("nothing cracked")
   safe = chambers[index].room.wall.safe_depth()
-  cure = if safe < life.sea.food_depth(now.month) { "Thicken it." } else { "Keep it from sinking." }
+  needed = life.sea.deepest_from(now.month)
+  cure = if safe < needed { "Thicken it." } else { "Keep it from sinking." }
   "Wall {index + 1} was safe to {safe} m, and the animal went to {now.depth} m. {cure}"
 }
 

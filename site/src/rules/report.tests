@@ -32,7 +32,7 @@ test "a shell with too few walls is told to add some, and that cures it" {
 
 test "a shell with heavy walls is told to loosen its coil, and that cures it" {
   tight = Plan(Coil { widening: 40, tightness: 100 }, 32, 40, 40)
-  expect advice(tight, :twilight, :sank).contains("loosen the coil")
+  expect advice(tight, :twilight, :sank).contains("Loosen the coil")
   expect advice(tight, :twilight, :cracked).ends_with("Keep it from sinking.")
   loose = Plan(Coil { widening: 40, tightness: 10 }, 32, 40, 40)
   expect findings(Life(loose, :twilight)).is_empty()
@@ -91,6 +91,11 @@ test "Twilight deep's first draft isn't told to do what would wreck it" {
   }
 
   expect not said.contains("Thin") and not said.contains("fewer")
+}
+
+test "a coil isn't to be loosened once that would cost it lift" {
+  expect advice(Plan(Coil { widening: 20, tightness: 17 }, 22, 50, 50), :reef, :sank)
+    == "Its walls were too heavy. Thin those with depth to spare."
 }
 
 fn bears_its_food(wall: Wall, sea: Sea) -> Bool {
