@@ -109,12 +109,23 @@ pub fn Plan.move_wall(edit self, index: Int, month: Int) {
   claim every other, wall in @walls { other == index or wall == (old @walls)[other] }
   claim @walls[index].safe_depth() == (old @walls)[index].safe_depth()
 
+  // It gets there, unless that's outside a life or it would have to reach another wall.
+  spec is_clear = every other, wall in old @walls {
+    (other >= index or wall.month < month) and (other <= index or wall.month > month)
+  }
+
+  claim (@walls[index].month == month) == (is_clear and first_month <= month <= last_month)
+
   (earliest, latest) = @leeway(index)
   @walls[index].month = month.clamp(earliest, latest)
 }
 
 pub fn Plan.set_thickness(edit self, index: Int, thickness: Thickness) {
   require 0 <= index < @walls.size
+  claim @walls.size == old @walls.size
+  claim every other, wall in old @walls {
+    @walls[other] == if other == index { Wall { ..wall, thickness } } else { wall }
+  }
 
   @walls[index].thickness = thickness
 }

@@ -16,6 +16,10 @@ pub fn Trouble.strikes(self, now: Snapshot) -> Bool {
   // These are README.md's rules, with its numbers written out.
   spec has_hatched = now.month >= 0
   claim if self == :sank { result == (has_hatched and now.balance.lift_percent() < 95) }
+  claim if self == :cracked {
+    result == any chamber in now.shell.chambers { chamber.crack?.month == now.month }
+  }
+
   claim if self == :tipped {
     result == (has_hatched and (now.tilt() - now.food_bearing).abs() > 15)
   }
