@@ -1,8 +1,8 @@
 import test_tabs { BrowserTab, css, open_tab, wait }
+import ./draw/camera { plan_camera }
 import ./draw/paint { Lettering, Pen }
 import ./rules/coil { Coil }
 import ./rules/vector { Vector }
-import ./views/plan_stage { plan_camera }
 
 // A pixel of a canvas, written as it would be in CSS.
 pub fn color(tab: BrowserTab, canvas: Str, place: Vector) -> Text {

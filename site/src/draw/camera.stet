@@ -23,6 +23,11 @@ pub fn Camera.portrait(coil: Coil, size: Vector, margin: Vector) -> Camera {
   Camera { ..unit, scale, axis: size / 2.0 - (low + high) * (scale / 2.0) }
 }
 
+pub fn plan_camera(coil: Coil, size: Vector) -> Camera {
+  // The shell sits a little to the left, to leave room for the arms.
+  Camera.portrait(coil, at(size.x - min(size.x * 0.17, size.y * 0.24), size.y), at(16.0, 40.0))
+}
+
 pub fn Camera.show(self, point: Vector) -> Vector {
   turned = point.rotated(@swing) * @scale
   @axis + at(turned.x, -turned.y)

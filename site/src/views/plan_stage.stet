@@ -2,12 +2,12 @@
 import browser
 import icons { Icon }
 import ../draw/animal { draw_animal }
-import ../draw/camera { Camera }
+import ../draw/camera { Camera, plan_camera }
 import ../draw/ocean { draw_ocean }
 import ../draw/paint { Pen, at }
 import ../draw/shell_picture { draw_safe_depths, draw_shell, draw_wall }
 import ../rules/age { Month, first_month, last_month }
-import ../rules/coil { Coil, adult_turns }
+import ../rules/coil { adult_turns }
 import ../rules/examples { first_draft, worked_example }
 import ../rules/plan { Plan, most_walls }
 import ../rules/shell { planned_chambers }
@@ -20,11 +20,6 @@ const grab_distance = 9.0
 var hovered: Target? = none
 live planned = planned_chambers(workshop.plan)
 live is_full = workshop.plan.walls.size == most_walls
-
-pub fn plan_camera(coil: Coil, size: Vector) -> Camera {
-  // The shell sits a little to the left, to leave room for the arms.
-  Camera.portrait(coil, at(size.x - min(size.x * 0.17, size.y * 0.24), size.y), at(16.0, 40.0))
-}
 
 fn draw_plan(pen: Pen, size: Vector, clock: F64) {
   camera = plan_camera(workshop.plan.coil, size)

@@ -3,6 +3,7 @@ import ../draw/paint { Lettering }
 import ../helpers {
   FakeLettering, canvas_size, click_at, color, grade_walls, on_shell, pull, read_frame, texts_near,
 }
+import ../rules/coil { Coil }
 import ../rules/sketches { Sketch }
 
 with test_tabs
