@@ -2,6 +2,7 @@ import test_tabs { BrowserTab, css, open_tab, wait }
 import ./draw/camera { plan_camera }
 import ./draw/paint { Lettering, Pen }
 import ./rules/coil { Coil }
+import ./rules/plan { Wall }
 import ./rules/vector { Vector }
 
 // A pixel of a canvas, written as it would be in CSS.
@@ -61,6 +62,21 @@ pub fn open_at_month(month: Int) -> BrowserTab {
 pub fn grade_walls(tab: BrowserTab) {
   tab.type("Innermost thickness", "10")
   tab.type("Outermost thickness", "40")
+}
+
+fn level(tab: BrowserTab, slider: Str) -> Int {
+  tab.value(slider).to_int() else panic("{slider} isn't a slider")
+}
+
+// Steps through the panel to read every wall, and leaves the last one selected.
+pub fn shown_walls(tab: BrowserTab) -> List<Wall> {
+  while tab.is_enabled("Previous wall") { tab.click("Previous wall") }
+  var walls = List<Wall>()
+  loop {
+    walls.push(Wall { month: level(tab, "Sealed at"), thickness: level(tab, "Thickness") })
+    if tab.is_disabled("Next wall") { return walls }
+    tab.click("Next wall")
+  }
 }
 
 pub data FakeLettering {}

@@ -1,4 +1,5 @@
 import test_tabs { BrowserTab, css, open_blank_tab, open_tab }
+import ../helpers { shown_walls }
 
 with test_tabs
 
@@ -148,4 +149,29 @@ test "once any slider is let go, whatever it changed is saved, as one step for U
     if has_changed { tab.press("ctrl+z") }
     expect readings(tab) == shown
   }
+}
+
+test "a thickness slider leaves a moved wall where it is, and is one step for Undo" {
+  set_time_limit(120s)
+  tab = open_tab("/")
+  tab.set_frame_rate(1)
+  slide(tab, "Sealed at", 125)
+  slide(tab, "Outermost thickness", 37)
+  graded = shown_walls(tab)
+  expect graded.size == 16 and graded[14].month == 125
+  expect [0, 6, 14, 15].map(index => graded[index].safe_depth()) == [550, 700, 900, 925]
+
+  tab.click("Undo")
+  undone = shown_walls(tab)
+  expect undone[14].month == 125
+  expect undone.map(wall => wall.safe_depth())
+    == List.filled_by(16, index => if index == 6 { 350 } else { 550 })
+}
+
+test "How many respaces a moved wall" {
+  tab = open_tab("/")
+  slide(tab, "Sealed at", 125)
+  slide(tab, "How many", 17)
+  slide(tab, "How many", 16)
+  expect tab.is_visible("Wall 15 of 16") and tab.value("Sealed at") == "131"
 }
