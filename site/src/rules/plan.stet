@@ -130,6 +130,20 @@ pub fn Plan.set_thickness(edit self, index: Int, thickness: Thickness) {
   @walls[index].thickness = thickness
 }
 
+// Makes the thicknesses run from the innermost's to the outermost's, by the walls' order.
+pub fn Plan.grade(edit self, inner: Thickness, outer: Thickness) {
+  claim @coil == old @coil and @walls.size == old @walls.size
+  claim every index, wall in old @walls { @walls[index].month == wall.month }
+
+  // Each wall is within half a thousandth of an even slope, so the two ends are exact.
+  spec steps = old @walls.size - 1
+  claim every index, wall in @walls {
+    -steps <= 2 * ((wall.thickness - inner) * steps - (outer - inner) * index) <= steps
+  }
+
+  self = Plan(@coil, @walls.size, inner, outer)
+}
+
 // The month halfway through the chamber that a wall closes, if another wall would fit there.
 pub fn Plan.split_point(self, index: Int) -> Month? {
   require 0 <= index < @walls.size

@@ -33,6 +33,7 @@ pub fn select(index: Int) { @chosen = index }
 pub fn set_coil(coil: Coil) { @plan.coil = coil }
 pub fn move_wall(month: Int) { @plan.move_wall(@selected, month) }
 pub fn set_thickness(thickness: Thickness) { @plan.set_thickness(@selected, thickness) }
+pub fn grade(inner: Thickness, outer: Thickness) { @plan.grade(inner, outer) }
 
 pub fn lay_out(count: WallCount, inner: Thickness, outer: Thickness) {
   @plan = Plan(@plan.coil, count, inner, outer)

@@ -71,7 +71,7 @@ view LayoutControls() {
       low={thinnest}
       high={thickest}
       level={@inner.thickness}
-      on.slide={workshop.lay_out(@count, value, @outer.thickness)}
+      on.slide={workshop.grade(value, @outer.thickness)}
     />
     <Slider
       label="Outermost thickness"
@@ -79,7 +79,7 @@ view LayoutControls() {
       low={thinnest}
       high={thickest}
       level={@outer.thickness}
-      on.slide={workshop.lay_out(@count, @inner.thickness, value)}
+      on.slide={workshop.grade(@inner.thickness, value)}
     />
   </section>
 }
