@@ -141,7 +141,8 @@ pub fn Plan.grade(edit self, inner: Thickness, outer: Thickness) {
     -steps <= 2 * ((wall.thickness - inner) * steps - (outer - inner) * index) <= steps
   }
 
-  self = Plan(@coil, @walls.size, inner, outer)
+  last = @walls.size - 1
+  for index in 0..=last { @walls[index].thickness = between(inner, outer, index, last) }
 }
 
 // The month halfway through the chamber that a wall closes, if another wall would fit there.

@@ -56,7 +56,10 @@ view LayoutControls() {
   live outer = workshop.plan.walls[@count - 1]
 
   <section>
-    <h2>"All walls " <small>"respaced evenly; thicker is heavier"</small></h2>
+    <h2>"All walls " <small>"thicker is heavier"</small></h2>
+    <p class="note">
+      "“How many” respaces and regrades them. The other two regrade them where they stand."
+    </p>
     <Slider
       label="How many"
       reading="{@count} walls"

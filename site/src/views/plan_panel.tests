@@ -168,8 +168,11 @@ test "a thickness slider leaves a moved wall where it is, and is one step for Un
     == List.filled_by(16, index => if index == 6 { 350 } else { 550 })
 }
 
-test "How many respaces a moved wall" {
+test "How many respaces a moved wall, as the panel says" {
   tab = open_tab("/")
+  expect tab.is_visible(
+    "“How many” respaces and regrades them. The other two regrade them where they stand."
+  )
   slide(tab, "Sealed at", 125)
   slide(tab, "How many", 17)
   slide(tab, "How many", 16)
