@@ -52,6 +52,13 @@ test "a shell that sank because it flooded is told to mend its cracks" {
     == "Wall 1 was safe to 200 m, and the animal went to 203 m. Thicken it."
 }
 
+test "a shell whose every wall cracks isn't swung round by each new one" {
+  var plan = first_draft(:reef)
+  plan.grade(2, 2)
+  expect findings(Life(plan, :reef)).map(it => it.summary)
+    == ["Sank for 144 months", "Cracked 16 chambers"]
+}
+
 // This works from the plan and the depths alone, and never looks at a chamber.
 test "the report counts the walls that went too deep, and names the first" (
   sketch: Sketch,

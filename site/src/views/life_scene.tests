@@ -1,5 +1,5 @@
 import test_tabs { BrowserTab, css, open_tab, wait }
-import ../helpers { open_at_month }
+import ../helpers { click_at, on_chart, open_at_month }
 
 with test_tabs
 
@@ -57,4 +57,48 @@ test "a double click on Hatch it doesn't skip the life" {
   tab = open_tab("/")
   tab.double_click(css("footer button"))
   expect tab.texts(css(".age")) == ["in the egg"]
+}
+
+// The gauges for lift, depth, tilt and chambers.
+fn figures_at(tab: BrowserTab, month: Int) -> List<Text> {
+  tab.type("Age", "{month}")
+  tab.texts(css(".figure"))
+}
+
+test "a sunken shell gets no lift from a wall that never held" {
+  tab = open_tab("/")
+  tab.click("Show one that works")
+  tab.type("Innermost thickness", "10")
+  tab.type("Outermost thickness", "10")
+  tab.click("Hatch it")
+  for (month, depth) in [(70, 473), (71, 476), (72, 480)] {
+    expect figures_at(tab, month)[..2] == ["0% of its weight", "{depth} m"]
+  }
+
+  expect figures_at(tab, 71)[2..] == ["145° up", "18 sealed, 18 cracked"]
+}
+
+// Hatches the first draft with another thickness for wall 4, which is sealed in month 4. The food
+// is then at 131 m.
+fn hatch_with_fourth_wall(thickness: Int) -> BrowserTab {
+  tab = open_tab("/")
+  click_at(tab, "#chart", on_chart(tab, 4, 550))
+  tab.type("Thickness", "{thickness}")
+  tab.click("Hatch it")
+  tab
+}
+
+test "a wall that cracks as it's sealed sinks the animal in that same month" {
+  tab = hatch_with_fourth_wall(5)
+  expect figures_at(tab, 4)[..2] == ["86% of its weight", "221 m"]
+  expect tab.texts(css(".pill")) == ["Sinking", "Crack!"]
+  tab.click("Cutaway")
+  tab.click("Every chamber")
+  expect tab.texts(css(".fate"))[3] == "Cracked at 221 m, aged 4 mo"
+}
+
+test "a new wall holds if its own chamber's gas keeps it shallow enough" {
+  tab = hatch_with_fourth_wall(6)
+  expect figures_at(tab, 4)[..2] == ["100% of its weight", "131 m"]
+  expect tab.texts(css(".figure"))[3] == "4 sealed, 0 cracked"
 }
