@@ -45,6 +45,7 @@ pub type Life {
   // A chamber cracks when the animal goes below its wall's safe depth, and at no other time.
   claim every chamber in @months[0].shell.chambers { chamber.crack is none }
   claim every index in 1..@months.size { cracks_fairly(@months[index - 1].shell, @months[index]) }
+  claim every now in @months { has_no_false_lift(now.shell) }
   claim every now in @months { follows_food(now, @sea) }
   claim every now in @months { has_own_balance(now) }
 
@@ -77,6 +78,13 @@ spec fn cracks_fairly(before: Shell, now: Snapshot) -> Bool {
     } else {
       chamber.crack is none
     }
+  }
+}
+
+// A chamber that cracked in the month when it was sealed has no gas.
+spec fn has_no_false_lift(shell: Shell) -> Bool {
+  every chamber in shell.chambers {
+    if chamber.crack?.month == chamber.room.wall.month { chamber.gas == 0.0 }
   }
 }
 
@@ -121,6 +129,7 @@ fn grow(before: Shell, month: Month, plan: Plan, sea: Sea) -> Snapshot {
   claim keeps_rooms(before, result.shell) and cracks_fairly(before, result)
   claim result.shell.chambers.size == before.chambers.size + walls_due(plan, month)
   claim follows_food(result, sea) and has_own_balance(result)
+  claim has_no_false_lift(result.shell)
 
   var shell = before
   if plan.walls.first_where(wall => wall.month == month) is some(due) { shell.seal(due) }

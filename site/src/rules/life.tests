@@ -15,6 +15,31 @@ test "any plan grows into the chambers that it drew" (sketch: Sketch, sea: Sea) 
   }
 }
 
+test "a new wall is tried with its chamber's gas, and a crack takes away that gas alone" (
+  sketch: Sketch,
+  sea: Sea,
+) {
+  set_time_limit(120s)
+  life = Life(sketch.plan(), sea)
+  for month in first_month + 1..=last_month {
+    var tried = copy life.at(month - 1).shell
+    due = life.plan.walls.first_where(wall => wall.month == month)
+    if due is some(wall) { tried.seal(wall) }
+    tried.pump(weigh(tried, F64(month)).amount)
+
+    var gas = tried.chambers.map(chamber => chamber.gas)
+    chambers = life.at(month).shell.chambers
+    if month >= 0 and due is some(wall) {
+      missing = 95 - Balance.of(tried, F64(month)).lift_percent()
+      holds = sea.food_depth(month) + 10 * missing.clamp(0, 15) <= 25 * wall.thickness
+      expect (chambers[gas.size - 1].crack is none) == holds
+      if not holds { gas[gas.size - 1] = 0.0 }
+    }
+
+    expect chambers.map(chamber => chamber.gas) == gas
+  }
+}
+
 fn nautilus() -> Plan { Plan(Coil { widening: 30, tightness: 100 }, 30, 22, 22) }
 
 test "a shell like a real nautilus's floats upright on the reef at every age" {
