@@ -132,17 +132,28 @@ fn grow(before: Shell, month: Month, plan: Plan, sea: Sea) -> Snapshot {
   claim has_no_false_lift(result.shell)
 
   var shell = before
-  if plan.walls.first_where(wall => wall.month == month) is some(due) { shell.seal(due) }
+  due = plan.walls.first_where(wall => wall.month == month)
+  if due is some(wall) { shell.seal(wall) }
   shell.pump(weigh(shell, F64(month)).amount)
 
-  balance = Balance.of(shell, F64(month))
+  var balance = Balance.of(shell, F64(month))
   var depth = sea.food_depth(month)
   if month >= 0 {
-    depth += ((least_lift - balance.lift_percent()) * meters_per_percent).clamp(0, floor_drop)
+    // A new wall is tried with its chamber's gas, which is kept only if it holds.
+    if due is some(wall) and depth + meters_sunk(balance) > wall.safe_depth() {
+      shell.flood_newest()
+      balance = Balance.of(shell, F64(month))
+    }
+
+    depth += meters_sunk(balance)
     spec weighed = shell
     shell.dive(month, depth)
     proof rooms_and_gas_decide_the_balance(weighed, shell, F64(month))
   }
 
   Snapshot { month, shell, balance, depth, food_bearing: sea.food_bearing(month) }
+}
+
+fn meters_sunk(balance: Balance) -> Int {
+  ((least_lift - balance.lift_percent()) * meters_per_percent).clamp(0, floor_drop)
 }

@@ -92,6 +92,18 @@ pub fn Shell.pump(edit self, weight: F64) {
   }
 }
 
+// The newest chamber is drained last, so the others have the same gas with it or without it.
+pub fn Shell.flood_newest(edit self) {
+  require @chambers.size > 0
+  claim keeps_rooms(old self, self) and @chambers.size == old @chambers.size
+  claim every index, before in old @chambers {
+    @chambers[index].crack == before.crack
+      and identical(@chambers[index].gas, if index == @chambers.size - 1 { 0.0 } else { before.gas })
+  }
+
+  @chambers[@chambers.size - 1].gas = 0.0
+}
+
 // Takes the shell to a depth, in meters.
 pub fn Shell.dive(edit self, month: Month, depth: Int) {
   claim keeps_rooms(old self, self) and @chambers.size == old @chambers.size
