@@ -1,6 +1,6 @@
 import ./coil { Coil }
 import ./examples { first_draft, worked_example }
-import ./plan { Plan, Wall, WallCount }
+import ./plan { Plan, Thickness, Wall, WallCount }
 import ./sea { Sea }
 import ./sketches { Sketch }
 
@@ -89,6 +89,34 @@ test "a wall that its food would crack anyway isn't blamed on sinking alone" {
   // These are safe to 200 m, and the food goes down to 520 m.
   expect advice(Plan(Coil { widening: 30, tightness: 100 }, 6, 8, 8), :reef, :cracked)
     .ends_with("Thicken it.")
+}
+
+test "a new wall that cracks is blamed, and not the walls that it took down with it" {
+  var plan = worked_example(:twilight)
+  plan.set_thickness(7, 23)
+  expect advice(plan, :twilight, :sank) == "Flooded chambers cost it lift. Mend the cracks first."
+  expect advice(plan, :twilight, :cracked)
+    == "Wall 8 was safe to 575 m, and the animal went to 1049 m. Thicken it."
+}
+
+test "a new wall that cracks only because the animal is sinking isn't blamed for that" {
+  var plan = Plan(Coil { widening: 40, tightness: 100 }, 47, 41, 41)
+  plan.move_wall(8, 0)
+  expect Life(plan, :twilight).at(0).shell.chambers[8].crack is not none
+  expect advice(plan, :twilight, :sank).starts_with("Its walls were too heavy.")
+}
+
+test "the report never blames the sinking on the cracks, and the cracks on the sinking" (
+  sketch: Sketch,
+  sea: Sea,
+  index: u8,
+  thickness: Thickness,
+) {
+  set_time_limit(120s)
+  var plan = each(first_draft(sea), worked_example(sea), sketch.plan())
+  plan.set_thickness(Int(index) % plan.walls.size, thickness)
+  expect not advice(plan, sea, :sank).ends_with("Mend the cracks first.")
+    or advice(plan, sea, :cracked).ends_with("Thicken it.")
 }
 
 test "Twilight deep's first draft isn't told to do what would wreck it" {
