@@ -9,7 +9,18 @@ import ./shell { Crack, Shell, keeps_rooms }
 pub const least_lift = 95
 const meters_per_percent = 10
 
-pub data Snapshot { month: Month, shell: Shell, balance: Balance, depth: Int, food_bearing: Int }
+// How the animal would hang with the gas that a new chamber gains, which is how its wall is tried.
+// Unless that wall cracks, it's how the animal does hang.
+pub data Trial { balance: Balance, depth: Int }
+
+pub data Snapshot {
+  month: Month,
+  shell: Shell,
+  balance: Balance,
+  depth: Int,
+  trial: Trial,
+  food_bearing: Int,
+}
 
 pub fn Snapshot.tilt(self) -> Int { @balance.tilt(F64(@month)).round().to_int_clamped(-180, 180) }
 
@@ -137,23 +148,24 @@ fn grow(before: Shell, month: Month, plan: Plan, sea: Sea) -> Snapshot {
   shell.pump(weigh(shell, F64(month)).amount)
 
   var balance = Balance.of(shell, F64(month))
-  var depth = sea.food_depth(month)
+  var depth = depth_with(balance, month, sea)
+  trial = Trial { balance, depth }
   if month >= 0 {
-    // A new wall is tried with its chamber's gas, which is kept only if it holds.
-    if due is some(wall) and depth + meters_sunk(balance) > wall.safe_depth() {
+    if due is some(wall) and trial.depth > wall.safe_depth() {
       shell.flood_newest()
       balance = Balance.of(shell, F64(month))
+      depth = depth_with(balance, month, sea)
     }
 
-    depth += meters_sunk(balance)
     spec weighed = shell
     shell.dive(month, depth)
     proof rooms_and_gas_decide_the_balance(weighed, shell, F64(month))
   }
 
-  Snapshot { month, shell, balance, depth, food_bearing: sea.food_bearing(month) }
+  Snapshot { month, shell, balance, depth, trial, food_bearing: sea.food_bearing(month) }
 }
 
-fn meters_sunk(balance: Balance) -> Int {
-  ((least_lift - balance.lift_percent()) * meters_per_percent).clamp(0, floor_drop)
+fn depth_with(balance: Balance, month: Month, sea: Sea) -> Int {
+  missing = if month < 0 { 0 } else { least_lift - balance.lift_percent() }
+  sea.food_depth(month) + (missing * meters_per_percent).clamp(0, floor_drop)
 }

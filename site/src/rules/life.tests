@@ -27,11 +27,15 @@ test "a new wall is tried with its chamber's gas, and a crack takes away that ga
     if due is some(wall) { tried.seal(wall) }
     tried.pump(weigh(tried, F64(month)).amount)
 
+    balance = Balance.of(tried, F64(month))
+    var depth = sea.food_depth(month)
+    if month >= 0 { depth += 10 * (95 - balance.lift_percent()).clamp(0, 15) }
+    expect life.at(month).trial == Trial { balance, depth }
+
     var gas = tried.chambers.map(chamber => chamber.gas)
     chambers = life.at(month).shell.chambers
     if month >= 0 and due is some(wall) {
-      missing = 95 - Balance.of(tried, F64(month)).lift_percent()
-      holds = sea.food_depth(month) + 10 * missing.clamp(0, 15) <= 25 * wall.thickness
+      holds = depth <= 25 * wall.thickness
       expect (chambers[gas.size - 1].crack is none) == holds
       if not holds { gas[gas.size - 1] = 0.0 }
     }

@@ -2,7 +2,7 @@
 import math
 import ./age { Month, age_text, first_month, last_month }
 import ./balance { wall_weight }
-import ./life { Life, Snapshot }
+import ./life { Life, Snapshot, least_lift }
 import ./plan { meters_per_thickness }
 import ./shell { sea_water }
 
@@ -126,7 +126,10 @@ fn sinking_advice(now: Snapshot, life: Life) -> Text {
   can_thin =
     walls.any(it => it.safe_depth() - meters_per_thickness >= life.sea.deepest_from(it.month))
   remedy = lighten(can_thin, would_loosening_help(now, life))
-  if now.shell.chambers.any(chamber => chamber.crack is not none and chamber.gas == 0.0) {
+  has_old_crack = now.shell.chambers.any(it => it.crack is some(crack) and crack.month < now.month)
+
+  // A new wall's crack is to blame only if its chamber's gas would have kept the animal afloat.
+  if has_old_crack or now.trial.balance.lift_percent() >= least_lift {
     "Flooded chambers cost it lift. Mend the cracks first."
   } else if not would_more_walls_help(now) and remedy is some(words) {
     "Its walls were too heavy. {words}"
@@ -147,8 +150,8 @@ table lighten(can_thin: Bool, can_loosen: Bool) -> Str? {
 fn would_loosening_help(now: Snapshot, life: Life) -> Bool {
   var looser = copy life.plan
   looser.coil.tightness = max(looser.coil.tightness - 10, 0)
-  tried = Life(looser, life.sea).at(now.month).balance
-  tried.lift / tried.weight > now.balance.lift / now.balance.weight
+  tried = Life(looser, life.sea).at(now.month).trial.balance
+  tried.lift / tried.weight > now.trial.balance.lift / now.trial.balance.weight
 }
 
 // Closer walls leave less space waiting to be drained, but they add weight. They pay if the share
@@ -157,12 +160,15 @@ fn would_more_walls_help(now: Snapshot) -> Bool {
   coil = now.shell.coil
   possible_lift = coil.space(0.0, coil.rear_at(F64(now.month))).amount * sea_water
   walls = math.sum_of(now.shell.chambers, chamber => wall_weight(chamber.room).amount)
-  1.0 - now.balance.lift / possible_lift > 1.4 * walls / now.balance.weight
+  1.0 - now.trial.balance.lift / possible_lift > 1.4 * walls / now.balance.weight
 }
 
 fn cracking_advice(now: Snapshot, life: Life) -> Text {
   chambers = now.shell.chambers
-  index = chambers.find_where(it => it.crack?.month == now.month) else panic("nothing cracked")
+
+  // A new wall that cracks can take the animal below others, which aren't to blame.
+  index = chambers.find_where(it => it.room.wall.safe_depth() < now.trial.depth)
+    else panic("nothing cracked")
   safe = chambers[index].room.wall.safe_depth()
   needed = life.sea.deepest_from(now.month)
   cure = if safe < needed { "Thicken it." } else { "Keep it from sinking." }

@@ -67,19 +67,20 @@ test "the report counts the walls that went too deep, and names the first" (
   set_time_limit(120s)
   plan = sketch.plan()
   life = Life(plan, sea)
-  var failures = List<(Int, Text)>()
+  var failures = List<(Int, Text, Bool)>()
   for index, wall in plan.walls {
     safe = wall.thickness * 25
     now = life.months.first_where(it => it.month >= max(wall.month, 0) and it.depth > safe)
       else continue
     story = "Wall {index + 1} was safe to {safe} m, and the animal went to {now.depth} m."
-    failures.push((now.month, story))
+    was_taken_down = safe >= now.trial.depth
+    failures.push((now.month, story, was_taken_down))
   }
 
   found = findings(life).first_where(it => it.trouble == :cracked)
   expect (found is none) == failures.is_empty()
   if found is some(cracked) {
-    failures.sort_by(it => it.0)
+    failures.sort_by(it => (it.0, it.2))
     expect cracked.summary.starts_with("Cracked {failures.size} chamber")
     expect cracked.spells[0].from == failures[0].0 and cracked.advice.starts_with(failures[0].1)
   }
