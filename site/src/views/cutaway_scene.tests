@@ -227,3 +227,29 @@ test "a chamber that cracks in the very last month is drawn flooded too" {
   camera = draft_camera(tab)
   expect color(tab, "#stage", camera.spot(camera.coil.rear_at(132.5), 0.96)) == "#5a2a44"
 }
+
+test "a tipped shell isn't told to take Widening past its end" {
+  set_time_limit(120s)
+  (sea, levels, age, advice) = each(
+    (
+      "Ancient sea",
+      [20, 100, 25, 10, 36],
+      "4 yr 9 mo",
+      "Its head pointed below its food. Mend the cracks first.",
+    ),
+    (
+      "Twilight deep",
+      [45, 80, 7, 43, 23],
+      "7 mo",
+      "Its head pointed above its food. Its widening can go no further, so try other walls or another tightness.",
+    ),
+  )
+  tab = open_tab("/")
+  tab.set_frame_rate(1)
+  tab.click(sea)
+  sliders = ["Widening", "Tightness", "How many", "Innermost thickness", "Outermost thickness"]
+  for index, slider in sliders { tab.type(slider, "{levels[index]}") }
+  tab.click("Cutaway")
+  expect tab.texts(css(".tipped .pill"))[0].starts_with(age)
+  expect tab.texts(css(".finding.tipped p")) == [advice]
+}
