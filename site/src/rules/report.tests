@@ -45,6 +45,28 @@ test "a tipped shell is sent toward the widening that works" {
   expect advice(fast, :reef, :tipped).contains("widens more slowly")
 }
 
+test "a tipped shell is sent along the Widening slider just when there's room to go" (
+  sketch: Sketch,
+  sea: Sea,
+) {
+  set_time_limit(120s)
+  var plan = sketch.plan()
+  plan.coil.widening = each(20, 21, 44, 45)
+  life = Life(plan, sea)
+  first = life.months.first_where(now => now.is_tipped()) else return
+  said = finding(life, :tipped)?.advice else "none"
+  wanted = plan.coil.widening + if first.miss() > 0 { 1 } else { -1 }
+  if first.is_sinking() {
+    expect said.ends_with("Get it afloat first.")
+  } else if 20 <= wanted <= 45 {
+    expect said.contains("A shell that widens")
+  } else if life.months.any(now => now.month <= first.month and now.is_cracking()) {
+    expect said.ends_with("its food. Mend the cracks first.")
+  } else {
+    expect said.contains("its food. Its widening can go no further")
+  }
+}
+
 test "a shell that sank because it flooded is told to mend its cracks" {
   thin = Plan(Coil { widening: 30, tightness: 100 }, 30, 8, 8)
   expect advice(thin, :reef, :sank).contains("Mend the cracks first")
