@@ -2,6 +2,7 @@
 import math
 import ./age { Month, age_text, first_month, last_month }
 import ./balance { wall_weight }
+import ./coil { Widening }
 import ./life { Life, Snapshot, least_lift }
 import ./plan { meters_per_thickness }
 import ./shell { sea_water }
@@ -177,10 +178,22 @@ fn cracking_advice(now: Snapshot, life: Life) -> Text {
 
 fn tipping_advice(now: Snapshot) -> Text {
   if now.is_sinking() {
-    "With too little gas to hold it upright, it rolled. Get it afloat first."
-  } else if now.miss() > 0 {
-    "Its head pointed above its food. A shell that widens faster has a shorter body, and faces lower."
-  } else {
-    "Its head pointed below its food. A shell that widens more slowly has a longer body, and faces higher."
+    return "With too little gas to hold it upright, it rolled. Get it afloat first."
   }
+
+  (side, step, change) = if now.miss() > 0 {
+    ("above", 1, "A shell that widens faster has a shorter body, and faces lower.")
+  } else {
+    ("below", -1, "A shell that widens more slowly has a longer body, and faces higher.")
+  }
+
+  cure = if Widening.of(now.shell.coil.widening + step) is not none {
+    change
+  } else if now.shell.chambers.any(chamber => chamber.crack is not none) {
+    "Mend the cracks first."
+  } else {
+    "Its widening can go no further, so try other walls or another tightness."
+  }
+
+  "Its head pointed {side} its food. {cure}"
 }

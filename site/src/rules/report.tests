@@ -56,15 +56,28 @@ test "a tipped shell is sent along the Widening slider just when there's room to
   first = life.months.first_where(now => now.is_tipped()) else return
   said = finding(life, :tipped)?.advice else "none"
   wanted = plan.coil.widening + if first.miss() > 0 { 1 } else { -1 }
-  if first.is_sinking() {
-    expect said.ends_with("Get it afloat first.")
+  cure = if first.is_sinking() {
+    "Get it afloat first."
   } else if 20 <= wanted <= 45 {
-    expect said.contains("A shell that widens")
+    "A shell that widens"
   } else if life.months.any(now => now.month <= first.month and now.is_cracking()) {
-    expect said.ends_with("its food. Mend the cracks first.")
+    "Mend the cracks first."
   } else {
-    expect said.contains("its food. Its widening can go no further")
+    "Its widening can go no further"
   }
+
+  expect said.contains(cure)
+}
+
+// Drawn plans seldom reach either of these.
+test "a crack counts in the month of the first tipping, but not in the month after" {
+  (count, inner, outer, delay, cure) = each(
+    (9, 27, 50, 0, "Mend the cracks first."),
+    (7, 43, 23, 1, "Its widening can go no further, so try other walls or another tightness."),
+  )
+  life = Life(Plan(Coil { widening: 45, tightness: 80 }, count, inner, outer), :twilight)
+  expect spells(life, :cracked)[0].from == spells(life, :tipped)[0].from + delay
+  expect finding(life, :tipped)?.advice == "Its head pointed above its food. {cure}"
 }
 
 test "a shell that sank because it flooded is told to mend its cracks" {
