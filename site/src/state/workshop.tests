@@ -86,3 +86,35 @@ test "on either canvas, a click that slips a little does just what a steady one 
     expect tab.is_visible("Wall 14 of 16") and tab.is_disabled("Undo")
   }
 }
+
+fn saved_text(tab: BrowserTab) -> Text {
+  tab.stored(:local, "notebook") else panic("nothing is saved")
+}
+
+const twilight_notice =
+  "Twilight deep's plan couldn't be read, so that sea is back at its first draft."
+
+test "a damaged plan costs no other sea its own, and the page says which was lost" {
+  set_time_limit(120s)
+  tab = open_tab("/")
+  tab.set_frame_rate(1)
+  for (sea, widening) in [("Reef slope", "41"), ("Ancient sea", "33"), ("Twilight deep", "37")] {
+    tab.click(sea)
+    tab.type("Widening", widening)
+  }
+
+  tab.store(:local, "notebook", saved_text(tab).replace(`"widening":37`, `"widening":99`))
+  tab.reload()
+  expect widenings(tab) == ["41", "33", "32"] and tab.is_visible(twilight_notice)
+  tab.type("Widening", "38")
+  tab.reload()
+  expect widenings(tab) == ["41", "33", "38"] and not tab.is_visible(twilight_notice)
+}
+
+// Visits each sea, and ends in Twilight deep.
+fn widenings(tab: BrowserTab) -> List<Text> {
+  Sea.all.map(sea => {
+    tab.click(sea.title)
+    tab.value("Widening")
+  })
+}
