@@ -98,7 +98,10 @@ pub fn Shell.flood_newest(edit self) {
   claim keeps_rooms(old self, self) and @chambers.size == old @chambers.size
   claim every index, before in old @chambers {
     @chambers[index].crack == before.crack
-      and identical(@chambers[index].gas, if index == @chambers.size - 1 { 0.0 } else { before.gas })
+      and identical(
+        @chambers[index].gas,
+        if index == @chambers.size - 1 { 0.0 } else { before.gas },
+      )
   }
 
   @chambers[@chambers.size - 1].gas = 0.0

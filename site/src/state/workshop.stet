@@ -6,6 +6,7 @@ import ../rules/age { Month }
 import ../rules/coil { Coil }
 import ../rules/notebook { Entry, Notebook }
 import ../rules/plan { Plan, Thickness, WallCount }
+import ../rules/salvage { Salvage }
 import ../rules/sea { Sea }
 import ../rules/vector { Vector }
 
@@ -14,7 +15,12 @@ pub const click_slack = 4.0
 
 data Grip { pointer: Int, start: Vector, chosen_before: Int, is_drag: Bool = false }
 
-live notebook = storage.slot("notebook", Notebook {}, on.outside_change: follow_other_tab())
+live notebook = storage.slot(
+  "notebook",
+  Notebook {},
+  from_text: text => Salvage.of(text)?.notebook,
+  on.outside_change: follow_other_tab(),
+)
 
 pub var sea: Sea = @notebook.value.sea
 pub var plan: Plan = @notebook.value.entry(@sea).plan

@@ -1,0 +1,76 @@
+import ./coil { Coil }
+import ./examples { first_draft }
+import ./notebook { Entry }
+import ./plan { Plan }
+import ./sketches { Sketch }
+
+test "whatever the page saves opens as it was" (sea: Sea, saves: List<(Sea, Sketch, Bool)>) {
+  var notebook = Notebook { sea }
+  for (home, sketch, is_adopted) in saves { notebook.keep(home, sketch.plan(), is_adopted) }
+  expect Salvage.of(json.encode(notebook)) == Salvage { notebook }
+}
+
+// A sea's own plan is its number 0, and the others are its earlier plans.
+type Number = Int where 0 <= it <= 3
+
+fn numbered(sea: Sea, number: Number) -> Plan {
+  Plan(Coil { widening: 40 + Int(sea), tightness: number }, 3, 10, 20)
+}
+
+fn full_notebook() -> Notebook {
+  entries = Sea.all.map(sea => Entry {
+    sea,
+    plan: numbered(sea, 0),
+    set_aside: [numbered(sea, 1), numbered(sea, 2), numbered(sea, 3)],
+  })
+
+  Notebook { sea: :ancient, entries }
+}
+
+// Saves some text that isn't a plan in the place of one.
+fn expect_one_loss(sea: Sea, number: Number, junk: Str) {
+  text = json.encode(full_notebook()).replace(json.encode(numbered(sea, number)), junk)
+  var expected = Salvage { notebook: full_notebook() }
+  if number == 0 {
+    expected.notebook.entries[Int(sea)].plan = first_draft(sea)
+    expected.lost = [sea]
+  } else {
+    _ = expected.notebook.entries[Int(sea)].set_aside.remove(number - 1)
+  }
+
+  expect Salvage.of(text) == expected
+}
+
+test "any other value in a plan's place costs that plan alone" (
+  sea: Sea,
+  number: Number,
+  junk: json.Sample,
+) {
+  expect_one_loss(sea, number, junk.tree().json())
+}
+
+test "a plan that breaks a rule is the only one that's lost" (sea: Sea, number: Number) {
+  (sound, damaged) = each((`"widening":4`, `"widening":9`), ("56", "143"), ("walls", "wells"))
+  expect_one_loss(sea, number, json.encode(numbered(sea, number)).replace(sound, damaged))
+}
+
+test "a plan that has lost a stretch of its text is the only one that's lost" (
+  sea: Sea,
+  number: Number,
+  length: u8,
+) {
+  set_time_limit(120s)
+  sound = json.encode(numbered(sea, number))
+  for start in 0..sound.size {
+    damaged = sound[..start] + sound[min(start + 1 + Int(length), sound.size)..]
+    if json.try_decode<Plan>(damaged) is none { expect_one_loss(sea, number, damaged) }
+  }
+}
+
+test "any other text in a plan's place costs that plan alone" (
+  sea: Sea,
+  number: Number,
+  junk: Text,
+) {
+  expect_one_loss(sea, number, junk)
+}
