@@ -74,3 +74,54 @@ test "any other text in a plan's place costs that plan alone" (
 ) {
   expect_one_loss(sea, number, junk)
 }
+
+test "damage that looks like the start of an entry doesn't end its own" (sea: Sea, number: Number) {
+  expect_one_loss(sea, number, each(`{"sea":`, `]},{"sea":`, `,"plan":`))
+}
+
+test "an unreadable choice of sea costs no plan" {
+  text = json.encode(full_notebook()).replace_first(`"ancient"`, each(`"mars"`, `"anc`))
+  expect Salvage.of(text) == Salvage { notebook: Notebook { ..full_notebook(), sea: :reef } }
+}
+
+test "the entries are found under a damaged name" {
+  text = json.encode(full_notebook()).replace("entries", "entrails")
+  expect Salvage.of(text) == Salvage { notebook: full_notebook() }
+}
+
+test "an entry whose sea can't be read costs the others nothing" {
+  damaged = each(`{"sea":"mars"`, `"twilight"`)
+  salvage = Salvage.of(json.encode(full_notebook()).replace(`{"sea":"twilight"`, damaged))
+    else panic("nothing was read")
+  expect salvage.lost == [:twilight]
+  for saved in full_notebook().entries[..2] {
+    entry = salvage.notebook.entry(saved.sea)
+    expect entry.plan == saved.plan and entry.set_aside[..3] == saved.set_aside
+  }
+}
+
+test "wherever the text is cut off, each sea has its own plan or is named as lost" {
+  text = json.encode(full_notebook())
+  for size in 0..text.size {
+    salvage = Salvage.of(text[..size]) else Salvage { notebook: Notebook {}, lost: Sea.all }
+    for sea in Sea.all {
+      (own, is_lost) = (numbered(sea, 0), salvage.lost.has(sea))
+      expect salvage.notebook.entry(sea).plan == if is_lost { first_draft(sea) } else { own }
+      if text[..size].contains(json.encode(own) + `,"`) { expect not is_lost }
+    }
+  }
+}
+
+test "a notebook from before plans were set aside still opens, whole or damaged" {
+  entries = Sea.all.map(sea => Entry { sea, plan: numbered(sea, 0) })
+  text = json.encode(Notebook { entries }).replace(`,"set_aside":[]`, "")
+  expect Salvage.of(text) == Salvage { notebook: Notebook { entries } }
+  damaged = Salvage.of(text.replace(":42", each(":99", ":"))) else panic("nothing was read")
+  expect damaged.notebook.entries[..2] == entries[..2] and damaged.lost == [:twilight]
+}
+
+test "nothing can be read of a text that has no entry" {
+  expect Salvage.of(
+    each("", "junk", "null", "[]", `{}`, `{"entries":[7]}`, `{"sea":"reef","entries":[{`)
+  ) is none
+}

@@ -2,6 +2,7 @@
 // one gesture into a single step for Undo, and saves them.
 import storage
 import extra/undo { History }
+import widgets/toasts
 import ../rules/age { Month }
 import ../rules/coil { Coil }
 import ../rules/notebook { Entry, Notebook }
@@ -13,10 +14,12 @@ import ../rules/vector { Vector }
 // A click may wander this many pixels before it counts as a drag.
 pub const click_slack = 4.0
 
+const notebook_key = "notebook"
+
 data Grip { pointer: Int, start: Vector, chosen_before: Int, is_drag: Bool = false }
 
 live notebook = storage.slot(
-  "notebook",
+  notebook_key,
   Notebook {},
   from_text: text => Salvage.of(text)?.notebook,
   on.outside_change: follow_other_tab(),
@@ -154,4 +157,20 @@ fn saved_history(entry: Entry) -> History<Plan> {
 
 fn follow_other_tab() {
   if @notebook.value.entry(@sea).plan != @settled { load() }
+  tell_of_losses()
 }
+
+task open_notebook { tell_of_losses() }
+
+// Damaged text stays in the browser until the next save.
+fn tell_of_losses() {
+  text = Storage.get(:local, notebook_key) else return
+  salvage = Salvage.of(text)
+    else return warn("Your saved plans couldn't be read, so every sea starts afresh.")
+
+  for lost in salvage.lost {
+    warn("{lost.title}'s plan couldn't be read, so that sea is back at its first draft.")
+  }
+}
+
+fn warn(text: Str) { toasts.show(text, kind: :warning, duration: 0s) }

@@ -1,15 +1,19 @@
 import codec
-import test_tabs { BrowserTab, open_tab }
+import test_tabs { BrowserTab, css, open_blank_tab, open_tab }
 import ../helpers { on_chart, on_shell, pull }
 import ../rules/vector { polar }
 
 with test_tabs
 
-// A link to a friend's shell for the reef.
-fn link(widening: Int) -> Text {
+fn plan_text(widening: Int) -> Text {
   coil = "\{\"widening\":{widening},\"tightness\":5}"
   walls = `[{"month":1,"thickness":5},{"month":2,"thickness":5}]`
-  parcel = `{"sea":"reef","plan":{"coil":` + coil + `,"walls":` + walls + `}}`
+  `{"coil":` + coil + `,"walls":` + walls + `}`
+}
+
+// A link to a friend's shell for the reef.
+fn link(widening: Int) -> Text {
+  parcel = `{"sea":"reef","plan":` + plan_text(widening) + `}`
   "/?shell={codec.base64_url(parcel)}"
 }
 
@@ -117,4 +121,49 @@ fn widenings(tab: BrowserTab) -> List<Text> {
     tab.click(sea.title)
     tab.value("Widening")
   })
+}
+
+// Twilight deep's plan is damaged, and so is the second of its three earlier plans.
+fn damaged_notebook() -> Text {
+  earlier = [21, 99, 23].map(plan_text).join(",")
+  entry = `{"sea":"twilight","plan":` + plan_text(99) + `,"set_aside":[` + earlier + `]}`
+  `{"sea":"twilight","entries":[` + entry + `]}`
+}
+
+fn open_with(saved: Str, address: Str = "/") -> BrowserTab {
+  tab = open_blank_tab()
+  tab.set_frame_rate(1)
+  tab.store(:local, "notebook", saved)
+  tab.visit(address)
+  tab
+}
+
+test "Undo goes from a lost plan to the earlier ones that can be read" {
+  tab = open_with(damaged_notebook())
+  expect tab.value("Widening") == "32" and tab.is_visible(twilight_notice)
+  for widening in ["23", "21"] {
+    tab.click("Undo")
+    expect tab.value("Widening") == widening
+  }
+
+  expect tab.is_disabled("Undo")
+}
+
+test "a loss is told of even if a link is saved over it at once, and the damaged text is kept" {
+  tab = open_with(damaged_notebook(), address: link(33))
+  expect tab.value("Widening") == "33" and tab.is_visible(twilight_notice)
+  expect tab.stored(:local, "notebook.replaced") == damaged_notebook()
+}
+
+test "a first visit tells of no loss, but damage to an open page's plans is told of" {
+  tab = open_tab("/")
+  expect not tab.has_text(css("body"), "couldn't be read")
+  tab.store(:local, "notebook", damaged_notebook())
+  expect tab.is_visible(twilight_notice)
+}
+
+test "if nothing can be read, every sea starts afresh, and the page says so" {
+  tab = open_with("junk")
+  expect tab.is_visible("Your saved plans couldn't be read, so every sea starts afresh.")
+  expect widenings(tab) == ["28", "25", "32"]
 }
