@@ -31,6 +31,9 @@ pub var history: History<Plan> = saved_history(@notebook.value.entry(@sea))
 var settled: Plan = @plan
 var chosen = @plan.walls.size - 2
 
+// A reload brings back the plan as it was last settled.
+tested claim @settled == @notebook.value.entry(@sea).plan
+
 // The pointer that has hold of the selected wall.
 var holder: Grip? = none
 
