@@ -214,12 +214,22 @@ test "each remedy for heavy walls gives more lift at the age when it sank" (
   sea: Sea,
 ) {
   set_time_limit(120s)
-  plan = Plan(coil, count, thickness, thickness)
+  expect_more_lift(Plan(coil, count, thickness, thickness), sea)
+}
+
+test "thinning gives more lift even where the thinner wall then cracks as it's sealed" {
+  coil = Coil { widening: 34, tightness: 88 }
+  expect Life(Plan(coil, 30, 45, 45), :twilight).at(0).shell.chambers[5].gas == 0.0
+  expect_more_lift(Plan(coil, 30, 46, 46), :twilight)
+}
+
+// This is the lift before any of that month's cracks has cost some.
+fn expect_more_lift(plan: Plan, sea: Sea) {
   life = Life(plan, sea)
   sank = finding(life, :sank) else return
-  before = life.at(sank.spells[0].from).balance
+  before = life.at(sank.spells[0].from).trial.balance
   for changed in remedies(sank.advice, plan, sea) {
-    after = Life(changed, sea).at(sank.spells[0].from).balance
+    after = Life(changed, sea).at(sank.spells[0].from).trial.balance
     expect after.lift / after.weight > before.lift / before.weight
   }
 }
