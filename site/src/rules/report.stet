@@ -86,6 +86,19 @@ fn runs(flags: [Bool]) -> List<Spell> {
   found
 }
 
+// The numbers that head the report: months sunk, chambers cracked and months tipped.
+pub data Figures { sunk: Int, cracked: Int, tipped: Int }
+
+pub fn Figures.of(life: Life) -> Figures {
+  Figures {
+    sunk: life.months.count(now => Trouble.sank.strikes(now)),
+    cracked: life.at(last_month).shell.chambers.count(chamber => chamber.crack is not none),
+    tipped: life.months.count(now => Trouble.tipped.strikes(now)),
+  }
+}
+
+pub fn Figures.total(self) -> Int { @sunk + @cracked + @tipped }
+
 pub data Finding { key trouble: Trouble, spells: List<Spell>, summary: Text, advice: Text }
 
 // One finding for each kind of trouble that the life had.
@@ -110,12 +123,15 @@ fn finding(life: Life, trouble: Trouble) -> Finding? {
 
   found = spells(life, trouble)
   first = life.at((try found.first()).from)
-  months = life.months.count(now => trouble.strikes(now)).with_noun("month", "months")
-  cracks = life.at(last_month).shell.chambers.count(chamber => chamber.crack is not none)
+  figures = Figures.of(life)
   (summary, advice) = match trouble {
-    :sank => ("Sank for {months}", sinking_advice(first, life))
-    :cracked => ("Cracked {cracks.with_noun("chamber", "chambers")}", cracking_advice(first, life))
-    :tipped => ("Tipped from its food for {months}", tipping_advice(first))
+    :sank => ("Sank for {figures.sunk.with_noun("month", "months")}", sinking_advice(first, life))
+    :cracked =>
+      ("Cracked {figures.cracked.with_noun("chamber", "chambers")}", cracking_advice(first, life))
+    :tipped => (
+      "Tipped from its food for {figures.tipped.with_noun("month", "months")}",
+      tipping_advice(first),
+    )
   }
 
   Finding { trouble, spells: found, summary, advice }
