@@ -113,6 +113,20 @@ h1, h2, h3, p { margin: 0 }
 .ages button { width: auto; cursor: pointer }
 .ages button:hover { background: var(--tone); color: var(--background) }
 
+.help { outline: none }
+.help > p:empty { position: absolute }
+.help progress { width: 100% }
+.offer { display: grid; gap: 0.3rem; padding: 0.5rem 0.65rem; border-radius: 0.6rem; background: #10303f }
+.offer header { display: flex; align-items: center; justify-content: space-between; gap: 0.5rem }
+.offer h3 { font: 1.1rem var(--font-heading); color: var(--highlight) }
+.offer .warning { color: #ffc53d }
+
+.figures { display: grid; gap: 0; margin: 0; font-size: 0.85rem; font-variant-numeric: tabular-nums }
+.figures div { display: flex; justify-content: space-between; gap: 0.5rem }
+.figures dd { margin: 0 }
+.figures dt, .figures .before { color: var(--muted-foreground) }
+.figures .worse :is(dt, dd) { color: #ff9aa4 }
+
 .fate { color: var(--tone, inherit) }
 .chambers { width: 50rem; max-width: calc(100vw - 1rem) }
 .chambers header { display: flex; align-items: center; justify-content: space-between }

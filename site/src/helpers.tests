@@ -79,6 +79,23 @@ pub fn shown_walls(tab: BrowserTab) -> List<Wall> {
   }
 }
 
+// Opens the cutaway of a sea's first draft, once some sliders have been set.
+pub fn open_cutaway(sea: Str, sliders: [(Str, Int)] = []) -> BrowserTab {
+  tab = open_tab("/")
+  tab.set_frame_rate(1)
+  tab.click(sea)
+  for (slider, value) in sliders { tab.type(slider, "{value}") }
+  tab.click("Cutaway")
+  tab
+}
+
+// Asks for offers, waits for them, and returns their titles.
+pub fn ask(tab: BrowserTab) -> List<Text> {
+  tab.click("What would help?")
+  wait(100ms)
+  tab.texts(css(".offer h3"))
+}
+
 pub data FakeLettering {}
 
 pub FakeLettering is Lettering {

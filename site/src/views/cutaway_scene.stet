@@ -8,6 +8,7 @@ import ../rules/vector { Vector }
 import ../state/playback
 import ../state/sharing
 import ./chamber_table { ChamberTable }
+import ./help_section { HelpSection }
 
 fn draw(pen: Pen, size: Vector, _clock: F64) {
   draw_cutaway(pen, size, playback.life, playback.findings)
@@ -57,6 +58,7 @@ pub view ReportPanel() {
       <p class="note">"Choose an age to go back to it."</p>
     }
   </section>
+  if not playback.findings.is_empty() { <HelpSection/> }
   for finding in playback.findings { <FindingCard finding={finding}/> }
 }
 

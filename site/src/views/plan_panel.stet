@@ -1,7 +1,7 @@
 // The controls for planning a shell.
 import icons { Icon }
 import ../rules/age { age_text }
-import ../rules/coil { Coil }
+import ../rules/coil { Coil, Tightness, Widening }
 import ../rules/plan { fewest_walls, most_walls, thickest, thinnest }
 import ../rules/sea { Sea }
 import ../state/workshop
@@ -26,6 +26,12 @@ view SeaChoice() {
   </section>
 }
 
+pub fn widening_text(widening: Widening) -> Text { "{widening / 10}.{widening % 10}× each turn" }
+
+pub fn tightness_text(tightness: Tightness) -> Text {
+  if tightness == 100 { "whorls touch" } else { "{tightness}%" }
+}
+
 view CoilControls() {
   live coil = workshop.plan.coil
 
@@ -33,7 +39,7 @@ view CoilControls() {
     <h2>"The coil " <small>"sets its tilt, and its walls' size"</small></h2>
     <Slider
       label="Widening"
-      reading="{@coil.growth().to_fixed(1)}× each turn"
+      reading={widening_text(@coil.widening)}
       low={20}
       high={45}
       level={@coil.widening}
@@ -41,7 +47,7 @@ view CoilControls() {
     />
     <Slider
       label="Tightness"
-      reading={if @coil.tightness == 100 { "whorls touch" } else { "{@coil.tightness}%" }}
+      reading={tightness_text(@coil.tightness)}
       low={0}
       high={100}
       level={@coil.tightness}
