@@ -113,11 +113,12 @@ h1, h2, h3, p { margin: 0 }
 .ages button { width: auto; cursor: pointer }
 .ages button:hover { background: var(--tone); color: var(--background) }
 
-.help { outline: none }
+.verdict, .help { outline: none }
 .help > p:empty { position: absolute }
 .help progress { width: 100% }
 .offer { display: grid; gap: 0.3rem; padding: 0.5rem 0.65rem; border-radius: 0.6rem; background: #10303f }
 .offer header { display: flex; align-items: center; justify-content: space-between; gap: 0.5rem }
+.offer button { flex: none }
 .offer h3 { font: 1.1rem var(--font-heading); color: var(--highlight) }
 .offer .warning { color: #ffc53d }
 

@@ -96,6 +96,9 @@ pub fn ask(tab: BrowserTab) -> List<Text> {
   tab.texts(css(".offer h3"))
 }
 
+// Asks for offers, and takes the one at a position in the list.
+pub fn take_offer(tab: BrowserTab, index: Int) { tab.click("Try it: {ask(tab)[index]}") }
+
 pub data FakeLettering {}
 
 pub FakeLettering is Lettering {

@@ -1,9 +1,11 @@
 // The search for changes that would help a life.
 import worker
+import widgets/toasts
 import ../rules/offers { Offer, offers_for }
 import ../rules/plan { Plan }
 import ../rules/sea { Sea }
 import ./playback
+import ./workshop
 
 pub type Progress = unasked | trying | failed | found(List<Offer>)
 
@@ -24,4 +26,22 @@ pub action ask() {
   @latest = Search { plan, sea, progress: :trying }
   found = await worker.run(() => offers_for(plan, sea))
   @latest = Search { plan, sea, progress: if found is some(all) { :found(all) } else { :failed } }
+}
+
+// Makes an offer the plan, and grows its life. Returns false if it's refused.
+pub fn accept(offer: Offer) -> Bool {
+  claim before workshop.adopt(_) { workshop.is_current returned true }
+
+  if not workshop.is_current(playback.life.sea, playback.life.plan) {
+    toasts.show(
+      "Another tab has changed this sea's plan since this life was grown, so nothing was changed. Go to Plan to see it.",
+      kind: :warning,
+      duration: 10s,
+    )
+    return false
+  }
+
+  workshop.adopt(offer.plan)
+  playback.grow()
+  true
 }

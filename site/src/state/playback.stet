@@ -28,15 +28,17 @@ pub live now = @life.at(@month)
 
 pub fn show(next: Scene) {
   if next == @scene { return }
-  if @scene == :plan {
-    workshop.settle()
-    @life = Life(workshop.plan, workshop.sea)
-    @findings = report.findings(@life)
-  }
-
+  if @scene == :plan { grow() }
   @scene = next
   @is_playing = next == :life
   @time = F64(if next == :life { first_month } else { last_month })
+}
+
+// Lives out the plan as it now stands.
+pub fn grow() {
+  workshop.settle()
+  @life = Life(workshop.plan, workshop.sea)
+  @findings = report.findings(@life)
 }
 
 // Stops at one month of the life.

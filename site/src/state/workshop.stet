@@ -68,6 +68,13 @@ pub fn adopt(other: Plan) {
   settle(is_adopted: true)
 }
 
+// Whether this is still the plan that's saved for its sea, which another tab may have changed.
+pub fn is_current(home: Sea, expected: Plan) -> Bool {
+  // A tab that's been asleep may not have heard yet.
+  @notebook.read_again()
+  @sea == home and @notebook.value.entry(home).plan == expected
+}
+
 // What a pointer is over: a wall, or a place where one could be added.
 pub type Target = wall(index: Int) | gap(month: Month)
 

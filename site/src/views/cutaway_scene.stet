@@ -46,7 +46,7 @@ pub view CutawayStage() {
 }
 
 pub view ReportPanel() {
-  <section class="verdict">
+  <section id="verdict" class="verdict" tabindex="-1">
     <p class="note">{playback.life.sea.title}</p>
     if playback.findings.is_empty() {
       <h2 class="food">"Upright at every age"</h2>

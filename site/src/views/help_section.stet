@@ -30,7 +30,16 @@ pub view HelpSection() {
 
 view OfferCard(offer: Offer) {
   <article class="offer">
-    <header><h3>{title(offer.change)}</h3></header>
+    <header>
+      <h3>{title(offer.change)}</h3>
+      <button
+        class="small"
+        aria-label="Try it: {title(offer.change)}"
+        on.click={if help.accept(offer) { Window.focus("verdict") }}
+      >
+        "Try it"
+      </button>
+    </header>
     if offer.change is :thickness(_) {
       <p class="note">"Each wall stays in its month, as thin as its deepest food then allows."</p>
     }
