@@ -122,6 +122,10 @@ h1, h2, h3, p { margin: 0 }
 .offer h3 { font: 1.1rem var(--font-heading); color: var(--highlight) }
 .offer .warning { color: #ffc53d }
 
+.comparison > p { font: 1.2rem var(--font-heading) }
+.comparison > .better { color: #9be58a }
+.comparison > .worse { color: #ff9aa4 }
+
 .figures { display: grid; gap: 0; margin: 0; font-size: 0.85rem; font-variant-numeric: tabular-nums }
 .figures div { display: flex; justify-content: space-between; gap: 0.5rem }
 .figures dd { margin: 0 }

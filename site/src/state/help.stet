@@ -28,7 +28,7 @@ pub action ask() {
   @latest = Search { plan, sea, progress: if found is some(all) { :found(all) } else { :failed } }
 }
 
-// Makes an offer the plan, and grows its life. Returns false if it's refused.
+// Makes an offer the plan, and shows its cutaway. Returns false if it's refused.
 pub fn accept(offer: Offer) -> Bool {
   claim before workshop.adopt(_) { workshop.is_current returned true }
 
@@ -42,6 +42,6 @@ pub fn accept(offer: Offer) -> Bool {
   }
 
   workshop.adopt(offer.plan)
-  playback.grow()
+  playback.show_new_cutaway()
   true
 }

@@ -2,6 +2,7 @@
 import ../rules/age { Month, first_month, last_month, nearest_month }
 import ../rules/life { Life }
 import ../rules/report { Finding }
+import ../rules/sightings { Sightings }
 import ./workshop
 
 pub table Scene | label: Str {
@@ -22,20 +23,38 @@ pub var findings: List<Finding> = []
 pub var time = F64(first_month)
 pub var is_playing = false
 pub var speed = Speed.steady
+var sightings = Sightings()
 
 pub live month: Month = nearest_month(@time.floor())
 pub live now = @life.at(@month)
 
+// In the cutaway, the life of the last different plan whose cutaway was seen in this sea.
+pub live earlier: Life? = if @scene == :cutaway and @sightings.seas.get(@life.sea)?.earlier is some(plan) {
+  Life(plan, @life.sea)
+} else {
+  none
+}
+
 pub fn show(next: Scene) {
   if next == @scene { return }
   if @scene == :plan { grow() }
+  enter(next)
+}
+
+// Goes straight to the cutaway of the plan as it now stands.
+pub fn show_new_cutaway() {
+  grow()
+  enter(:cutaway)
+}
+
+fn enter(next: Scene) {
+  if next == :cutaway { @sightings.see(@life.sea, @life.plan) }
   @scene = next
   @is_playing = next == :life
   @time = F64(if next == :life { first_month } else { last_month })
 }
 
-// Lives out the plan as it now stands.
-pub fn grow() {
+fn grow() {
   workshop.settle()
   @life = Life(workshop.plan, workshop.sea)
   @findings = report.findings(@life)

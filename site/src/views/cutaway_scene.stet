@@ -3,11 +3,12 @@ import browser
 import widgets/toasts
 import ../draw/cutaway { draw_cutaway }
 import ../draw/paint { Pen }
-import ../rules/report { Finding }
+import ../rules/report { Figures, Finding }
 import ../rules/vector { Vector }
 import ../state/playback
 import ../state/sharing
 import ./chamber_table { ChamberTable }
+import ./comparison { Comparison }
 import ./help_section { HelpSection }
 
 fn draw(pen: Pen, size: Vector, _clock: F64) {
@@ -55,10 +56,15 @@ pub view ReportPanel() {
       </p>
     } else {
       <h2>"A life that left its marks"</h2>
-      <p class="note">"Choose an age to go back to it."</p>
     }
   </section>
-  if not playback.findings.is_empty() { <HelpSection/> }
+  if playback.earlier is some(earlier) {
+    <Comparison before={Figures.of(earlier)} after={Figures.of(playback.life)}/>
+  }
+  if not playback.findings.is_empty() {
+    <HelpSection/>
+    <p class="note">"Choose an age to go back to it."</p>
+  }
   for finding in playback.findings { <FindingCard finding={finding}/> }
 }
 
