@@ -68,6 +68,10 @@ h1, h2, h3, p { margin: 0 }
 .chart canvas { display: block; width: 100%; height: clamp(10.5rem, 24dvh, 16rem) }
 .chart figcaption { margin: 0; padding: 0.55rem 1rem 0.1rem; font-size: 0.82rem; color: var(--muted-foreground) }
 .chart figcaption span { color: var(--tone) }
+.key { margin-left: 0.5rem; white-space: nowrap }
+.key::before { content: ""; display: inline-block; width: 1.2rem; margin-right: 0.3rem; border-top: 2px solid var(--line); vertical-align: middle }
+.this-life { --line: #fff8ea }
+.last-life { --line: #6f8fa3 }
 
 .stage canvas, .chart canvas { touch-action: pan-y pinch-zoom }
 .chart .editable { touch-action: none }

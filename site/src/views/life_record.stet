@@ -9,7 +9,7 @@ import ../state/playback
 import ../state/workshop { click_slack }
 
 fn draw(pen: Pen, size: Vector, _clock: F64) {
-  draw_life_chart(pen, size, playback.life, playback.month)
+  draw_life_chart(pen, size, playback.life, playback.earlier, playback.month)
 }
 
 fn visit(event: PointerEvent) { playback.visit(nearest_month(time_at(event.x, event.width))) }
@@ -48,6 +48,11 @@ pub view LifeRecord() {
       " or "
       <span class="tipped">"tipped"</span> " out of reach of its " <span class="food">"food"</span>
       ". Drag along the chart to visit any age."
+      if playback.earlier is not none {
+        " "
+        <span class="key this-life">"This life"</span> " "
+        <span class="key last-life">"The last plan"</span>
+      }
     </figcaption>
     <canvas
       id="chart"

@@ -1,8 +1,11 @@
 import test_tabs { BrowserTab, css }
 import ../draw/paint { Lettering }
 import ../helpers {
-  FakeLettering, canvas_size, color, on_chart, open_at_month, point, pull, read_frame,
+  FakeLettering, canvas_size, color, on_chart, open_at_month, open_cutaway, point, pull, read_frame,
 }
+import ../rules/coil { Coil }
+import ../rules/life { Life }
+import ../rules/plan { Plan }
 
 with test_tabs
 
@@ -43,10 +46,46 @@ test "a finger visits an age by a tap, or by sliding along the chart" {
   expect tab.texts(css(".age")) == ["3 yr 5 mo"]
 }
 
+fn scales(tab: BrowserTab) -> List<Text> {
+  read_frame(tab).chart
+    .filter(it => it.place.x < 70.0)
+    .sorted_by(it => it.place.y)
+    .map(it => it.text)
+}
+
 test "each strip has its name between the ends of its scale" with Lettering = FakeLettering {} {
   set_time_limit(120s)
   tab = open_at_month(144)
-  scales = read_frame(tab).chart.filter(it => it.place.x < 70.0).sorted_by(it => it.place.y)
-  expect scales.map(it => it.text)
-    == ["0 m", "Depth", "670 m", "100%", "Lift", "80%", "21°", "Tilt", "-20°"]
+  expect scales(tab) == ["0 m", "Depth", "670 m", "100%", "Lift", "80%", "21°", "Tilt", "-20°"]
+}
+
+test "the cutaway's chart has the last life behind it, on scales that fit both"
+    with Lettering = FakeLettering {} {
+  set_time_limit(120s)
+  tab = open_cutaway("Reef slope", sliders: [
+    ("Innermost thickness", 10),
+    ("Outermost thickness", 10),
+  ])
+  wide = scales(tab)
+  expect tab.count(css(".key")) == 0
+  for target in ["Plan", "Show one that works", "Cutaway"] { tab.click(target) }
+  expect scales(tab) == wide and tab.texts(css(".key")) == ["This life", "The last plan"]
+  tab.set_frame_rate(1)
+  tab.resize(1280, 800, pixel_ratio: 2.0)
+
+  // At 10 years, the thin shell lay on the floor at 610 m with no lift, and the other was at 460 m.
+  for (depth, expected) in [(610.0, "#6f8fa3"), (460.0, "#fff8ea")] {
+    expect color_in(tab, 120, 0.36 * depth / 670.0, below: 8.0 * (1.0 - depth / 670.0)) == expected
+  }
+
+  expect color_in(tab, 120, 0.6) == "#6f8fa3" and color_in(tab, 120, 0.45) == "#fff8ea"
+  thin = Life(Plan(Coil { widening: 28, tightness: 100 }, 16, 10, 10), :reef)
+  ends = [wide[6], wide[8]].map(text => text.replace("°", "").to_float() else panic("no scale"))
+  share = (ends[0] - F64(thin.at(120).tilt())) / (ends[0] - ends[1])
+  expect color_in(tab, 120, 0.69 + 0.31 * share) == "#6f8fa3"
+
+  // A life that's being played has the chart to itself.
+  tab.resize(1280, 800)
+  for target in ["Plan", "Life", "Pause"] { tab.click(target) }
+  expect scales(tab)[5] == "80%" and wide[5] == "0%" and tab.count(css(".key")) == 0
 }
