@@ -89,6 +89,11 @@ pub fn open_cutaway(sea: Str, sliders: [(Str, Int)] = []) -> BrowserTab {
   tab
 }
 
+// The reef's first draft with 40 walls that are far too thin.
+pub fn open_crumbling_shell() -> BrowserTab {
+  open_cutaway("Reef slope", sliders: [("Innermost thickness", 10), ("Outermost thickness", 10), ("How many", 40)])
+}
+
 // Asks for offers, waits for them, and returns their titles.
 pub fn ask(tab: BrowserTab) -> List<Text> {
   tab.click("What would help?")

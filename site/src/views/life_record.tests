@@ -1,7 +1,8 @@
 import test_tabs { BrowserTab, css }
 import ../draw/paint { Lettering }
 import ../helpers {
-  FakeLettering, canvas_size, color, on_chart, open_at_month, open_cutaway, point, pull, read_frame,
+  FakeLettering, canvas_size, color, on_chart, open_at_month, open_crumbling_shell, open_cutaway,
+  point, pull, read_frame,
 }
 import ../rules/coil { Coil }
 import ../rules/life { Life }
@@ -88,4 +89,23 @@ test "the cutaway's chart has the last life behind it, on scales that fit both"
   tab.resize(1280, 800)
   for target in ["Plan", "Life", "Pause"] { tab.click(target) }
   expect scales(tab)[5] == "80%" and wide[5] == "0%" and tab.count(css(".key")) == 0
+}
+
+test "a tilt that passes 180° isn't drawn through upright, in this life or the last" {
+  set_time_limit(120s)
+  tab = open_crumbling_shell()
+  if each(false, true) {
+    for target in ["Plan", "Show one that works", "Cutaway"] { tab.click(target) }
+  }
+
+  // The scale runs from 180° to -179°. The tilt is near one end or the other from 4 years on, so
+  // nothing should be drawn at 90°, apart from the line that first takes it there.
+  y = (canvas_size(tab, "#chart").y - 26.0) * (0.69 + 0.31 * 0.25)
+  ages = [47.5, 83.25, 84.75, 96.25, 97.75]
+  marked = ages.filter(age => tab.color_at(css("#chart"), x_at(tab, age), y).a > 0)
+  expect marked == [47.5]
+}
+
+fn x_at(tab: BrowserTab, age: F64) -> F64 {
+  58.0 + (canvas_size(tab, "#chart").x - 78.0) * (age + 30.0) / 174.0
 }
