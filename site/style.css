@@ -113,9 +113,9 @@ h1, h2, h3, p { margin: 0 }
 .verdict h2 { font-size: 1.7rem; font-style: italic; color: var(--tone, inherit) }
 .finding { padding-top: 0.8rem; border-top: 1px solid var(--border); font-size: 0.87rem }
 .finding h3 { font: 1.2rem var(--font-heading); color: var(--tone) }
-.ages { display: flex; flex-wrap: wrap; gap: 0.3rem; margin-top: 0.2rem }
+.ages { display: flex; align-items: center; flex-wrap: wrap; gap: 0.3rem; margin-top: 0.2rem }
 .ages button { width: auto; cursor: pointer }
-.ages button:hover { background: var(--tone); color: var(--background) }
+.ages .pill:hover { background: var(--tone); color: var(--background) }
 
 .verdict, .help { outline: none }
 .help > p:empty { position: absolute }

@@ -11,6 +11,8 @@ import ./chamber_table { ChamberTable }
 import ./comparison { Comparison }
 import ./help_section { HelpSection }
 
+const ages_at_first = 6
+
 fn draw(pen: Pen, size: Vector, _clock: F64) {
   draw_cutaway(pen, size, playback.life, playback.findings)
 }
@@ -65,15 +67,21 @@ pub view ReportPanel() {
     <HelpSection/>
     <p class="note">"Choose an age to go back to it."</p>
   }
-  for finding in playback.findings { <FindingCard finding={finding}/> }
+  for finding in playback.findings {
+    <FindingCard finding={finding} key={playback.life.plan}/>
+  }
 }
 
 view FindingCard(finding: Finding) {
+  var shows_all = false
+  live extra = max(finding.spells.size - ages_at_first, 0)
+  live shown = if @shows_all { finding.spells.size } else { finding.spells.size - @extra }
+
   <section class="finding {finding.trouble.name}">
     <h3>{finding.summary}</h3>
     <p>{finding.advice}</p>
     <div class="ages">
-      for spell in finding.spells {
+      for spell in finding.spells[..@shown] {
         <button
           class="plain pill"
           aria-label="{finding.trouble.label} at {spell.ages()}"
@@ -83,6 +91,15 @@ view FindingCard(finding: Finding) {
           }
         >
           {spell.ages()}
+        </button>
+      }
+      if @extra > 0 {
+        <button
+          class="ghost small more"
+          aria-expanded={@shows_all}
+          on.click={@shows_all = not @shows_all}
+        >
+          if @shows_all { "Show fewer" } else { "Show {@extra} more" }
         </button>
       }
     </div>

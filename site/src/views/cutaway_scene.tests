@@ -3,7 +3,8 @@ import ../draw/camera { Camera }
 import ../draw/cutaway { cutaway_camera }
 import ../draw/paint { Lettering, at }
 import ../helpers {
-  FakeLettering, canvas_size, color, grade_walls, open_at_month, read_frame, texts_near,
+  FakeLettering, canvas_size, color, grade_walls, open_at_month, open_crumbling_shell, read_frame,
+  texts_near,
 }
 import ../rules/coil { Coil }
 import ../rules/vector { Vector }
@@ -252,4 +253,17 @@ test "a tipped shell isn't told to take Widening past its end" {
   tab.click("Cutaway")
   expect tab.texts(css(".tipped .pill"))[0].starts_with(age)
   expect tab.texts(css(".finding.tipped p")) == [advice]
+}
+
+test "a trouble shows its first six ages, until the rest are asked for" {
+  set_time_limit(120s)
+  tab = open_crumbling_shell()
+  first = tab.texts(css(".cracked .pill"))
+  expect tab.is_visible("Cracked 40 chambers") and tab.texts(css(".more")) == ["Show 17 more"]
+  expect (first.size, first[0], first[5]) == (6, "3 yr 11 mo", "5 yr 7 mo")
+  tab.click("Show 17 more")
+  all = tab.texts(css(".cracked .pill"))
+  expect all.size == 23 and all[..6] == first and tab.is_focused("Show fewer")
+  tab.click("Show fewer")
+  expect tab.texts(css(".cracked .pill")) == first
 }
