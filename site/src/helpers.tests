@@ -91,7 +91,11 @@ pub fn open_cutaway(sea: Str, sliders: [(Str, Int)] = []) -> BrowserTab {
 
 // The reef's first draft with 40 walls that are far too thin.
 pub fn open_crumbling_shell() -> BrowserTab {
-  open_cutaway("Reef slope", sliders: [("Innermost thickness", 10), ("Outermost thickness", 10), ("How many", 40)])
+  open_cutaway("Reef slope", sliders: [
+    ("Innermost thickness", 10),
+    ("Outermost thickness", 10),
+    ("How many", 40),
+  ])
 }
 
 // Asks for offers, waits for them, and returns their titles.

@@ -4,7 +4,7 @@ import browser
 import ../rules/age { last_month }
 import ../rules/coil { Coil, adult_turns, mouth_at }
 import ../rules/life { Life }
-import ../rules/report { Finding, Spell, Trouble }
+import ../rules/report { Finding, Spell, Trouble, what_cracked }
 import ../rules/shell { Chamber }
 import ../rules/vector { Vector }
 import ./camera { Camera }
@@ -51,7 +51,7 @@ pub fn draw_cutaway(pen: Pen, size: Vector, life: Life, findings: [Finding]) {
   chambers = life.at(last_month).shell.chambers.map(flood_if_cracked)
   draw_backdrop(pen, size)
   draw_shell(pen, camera, chambers, adult_turns)
-  if has_callouts(size) { draw_callouts(pen, size, callouts(camera, findings)) }
+  if has_callouts(size) { draw_callouts(pen, size, life, callouts(camera, findings)) }
   draw_birthdays(pen, camera)
   for finding in findings {
     for spell in finding.spells { draw_mark(pen, camera, finding.trouble, spell) }
@@ -134,26 +134,28 @@ fn callouts(camera: Camera, findings: [Finding]) -> List<Callout> {
 }
 
 // Takes the callouts in order from left to right, and puts half of them on each side.
-fn draw_callouts(pen: Pen, size: Vector, all: [Callout]) {
-  draw_column(pen, size, all[..all.size / 2], -1.0)
-  draw_column(pen, size, all[all.size / 2..], 1.0)
+fn draw_callouts(pen: Pen, size: Vector, life: Life, all: [Callout]) {
+  draw_column(pen, size, life, all[..all.size / 2], -1.0)
+  draw_column(pen, size, life, all[all.size / 2..], 1.0)
 }
 
-fn draw_column(pen: Pen, size: Vector, column: [Callout], side: F64) {
+fn draw_column(pen: Pen, size: Vector, life: Life, column: [Callout], side: F64) {
   x = size.x / 2.0 + side * min(size.x / 2.0 - callout_width + 16.0, size.y * 0.62)
   for row, callout in column.sorted_by(it => it.anchor.y) {
     end = at(x, size.y * (0.1 + 0.7 * (F64(row) + 0.5) / F64(column.size)))
-    draw_callout(pen, callout, end, side)
+    draw_callout(pen, life, callout, end, side)
   }
 }
 
-fn draw_callout(pen: Pen, callout: Callout, end: Vector, side: F64) {
+fn draw_callout(pen: Pen, life: Life, callout: Callout, end: Vector, side: F64) {
   claim before paint.line(_, points, _, _) {
     points.size > 0 and identical(points[0], callout.anchor)
   }
 
   claim before paint.label(_, text, _, _, _) {
-    text == callout.trouble.label or text == callout.spell.ages()
+    text == callout.trouble.label
+      or text == callout.spell.ages()
+      or (callout.trouble == :cracked and text == what_cracked(life, callout.spell))
   }
 
   align: CanvasTextAlign = if side < 0.0 { :right } else { :left }
@@ -162,4 +164,9 @@ fn draw_callout(pen: Pen, callout: Callout, end: Vector, side: F64) {
   paint.line(pen, leader, color)
   paint.label(pen, callout.trouble.label, end + at(side * 8.0, -8.0), color, align)
   paint.label(pen, callout.spell.ages(), end + at(side * 8.0, 8.0), ivory, align)
+
+  // The mark is at the lip of its age, in another chamber than the one that cracked.
+  if callout.trouble == :cracked {
+    paint.label(pen, what_cracked(life, callout.spell), end + at(side * 8.0, 24.0), ivory, align)
+  }
 }

@@ -83,21 +83,35 @@ fn draw_series(
   value: fn(Snapshot) -> Int,
 ) {
   is_angle = trouble == :tipped
-  if earlier is some(other) { draw_line(pen, lane, readings(other, month, value), is_angle, faint) }
+  if earlier is some(other) {
+    draw_line(pen, lane, readings(other, month, value), is_angle, faint)
+  }
+
   values = readings(life, month, value)
   draw_line(pen, lane, values, is_angle, ivory)
   for age, reading in values {
-    if trouble.strikes(life.at(age)) { paint.dot(pen, lane.point(age, reading), 3.5, trouble.color) }
+    if trouble.strikes(life.at(age)) {
+      paint.dot(pen, lane.point(age, reading), 3.5, trouble.color)
+    }
   }
 }
 
-// An angle that passes 180° comes back at -180°, and a line between those would run through upright.
+// An angle that passes 180° comes back at -180°, and a line between those would run through
+// upright.
 fn draw_line(pen: Pen, lane: Lane, values: [Int], is_angle: Bool, color: Str) {
   var from = 0
   for age, value in values {
-    if values.get(age + 1) is some(next) and not (is_angle and (next - value).abs() > 180) { continue }
+    if values.get(age + 1) is some(next) and not (is_angle and (next - value).abs() > 180) {
+      continue
+    }
+
     points = lane.trace(from, age, it => values[it])
-    if from == age { paint.dot(pen, points[0], 1.0, color) } else { paint.line(pen, points, color, 1.5) }
+    if from == age {
+      paint.dot(pen, points[0], 1.0, color)
+    } else {
+      paint.line(pen, points, color, 1.5)
+    }
+
     from = age + 1
   }
 }

@@ -86,6 +86,16 @@ fn runs(flags: [Bool]) -> List<Spell> {
   found
 }
 
+// Names the wall that cracked in a spell, or says how many did.
+pub fn what_cracked(life: Life, spell: Spell) -> Text {
+  chambers = life.at(last_month).shell.chambers
+  indexes = List
+    .filled_by(chambers.size, index => index)
+    .filter(index => chambers[index].crack is some(crack) and spell.covers(crack.month))
+  [only] = indexes else return "{indexes.size} chambers cracked"
+  "Wall {only + 1} (safe to {chambers[only].room.wall.safe_depth()} m)"
+}
+
 // The numbers that head the report: months sunk, chambers cracked and months tipped.
 pub data Figures { sunk: Int, cracked: Int, tipped: Int }
 

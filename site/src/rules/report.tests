@@ -233,3 +233,17 @@ fn expect_more_lift(plan: Plan, sea: Sea) {
     expect after.lift / after.weight > before.lift / before.weight
   }
 }
+
+test "a spell of cracks counts those of all its months, and no others" {
+  var plan = worked_example(:reef)
+
+  // Walls 31 and 32 crack as they're sealed, and wall 4 in month 30.
+  plan.set_thickness(3, 8)
+  for month in [143, 144] {
+    plan.set_thickness(plan.add_wall(month) else panic("no room"), 2)
+  }
+
+  life = Life(plan, :reef)
+  expect spells(life, :cracked).map(spell => what_cracked(life, spell))
+    == ["Wall 4 (safe to 200 m)", "2 chambers cracked"]
+}

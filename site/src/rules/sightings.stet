@@ -14,7 +14,8 @@ pub fn Sightings.new() -> Sightings { Sightings { seas: Map() } }
 pub fn Sightings.see(edit self, sea: Sea, plan: Plan) {
   spec before = (old @seas).get(sea)
   claim @seas.get(sea)?.latest == plan
-  claim @seas.get(sea)?.earlier == if before?.latest == plan { before?.earlier } else { before?.latest }
+  claim @seas.get(sea)?.earlier
+    == if before?.latest == plan { before?.earlier } else { before?.latest }
   claim every other: Sea { other == sea or @seas.get(other) == (old @seas).get(other) }
 
   last = @seas.get(sea)?.latest

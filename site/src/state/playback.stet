@@ -29,7 +29,8 @@ pub live month: Month = nearest_month(@time.floor())
 pub live now = @life.at(@month)
 
 // In the cutaway, the life of the last different plan whose cutaway was seen in this sea.
-pub live earlier: Life? = if @scene == :cutaway and @sightings.seas.get(@life.sea)?.earlier is some(plan) {
+pub live earlier: Life? = if @scene == :cutaway
+    and @sightings.seas.get(@life.sea)?.earlier is some(plan) {
   Life(plan, @life.sea)
 } else {
   none

@@ -3,8 +3,8 @@ import ../draw/camera { Camera }
 import ../draw/cutaway { cutaway_camera }
 import ../draw/paint { Lettering, at }
 import ../helpers {
-  FakeLettering, canvas_size, color, grade_walls, open_at_month, open_crumbling_shell, read_frame,
-  texts_near,
+  FakeLettering, canvas_size, color, grade_walls, open_at_month, open_crumbling_shell, open_cutaway,
+  read_frame, texts_near,
 }
 import ../rules/coil { Coil }
 import ../rules/vector { Vector }
@@ -266,4 +266,22 @@ test "a trouble shows its first six ages, until the rest are asked for" {
   expect all.size == 23 and all[..6] == first and tab.is_focused("Show fewer")
   tab.click("Show fewer")
   expect tab.texts(css(".cracked .pill")) == first
+}
+
+// The line that's written under a callout's ages.
+fn under_callout(tab: BrowserTab, ages: Str) -> List<Text> {
+  stage = read_frame(tab).stage
+  stage
+    .filter(it => it.text == ages)
+    .flat_map(it => texts_near(stage, it.place + at(0.0, 16.0), 1.0))
+}
+
+test "a crack's callout names its wall, or says how many cracked"
+    with Lettering = FakeLettering {} {
+  set_time_limit(120s)
+  if each(true, false) {
+    expect under_callout(open_cutaway("Reef slope"), "6 yr 8 mo") == ["Wall 7 (safe to 350 m)"]
+  } else {
+    expect under_callout(open_crumbling_shell(), "3 yr 11 mo") == ["18 chambers cracked"]
+  }
 }
