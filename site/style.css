@@ -54,6 +54,13 @@ h1, h2, h3, p { margin: 0 }
 .age { margin-left: 1rem; font: italic 1.8rem var(--font-heading) }
 .alarms { flex-direction: column; align-items: end; margin-top: 0.9rem }
 
+.cutaway { display: flex; flex-direction: column }
+.cutaway > header { display: flex; flex-wrap: wrap; align-items: center; justify-content: space-between; padding: 0.3rem 0.4rem }
+.cutaway > header p { padding: 0 0.45rem }
+.tools { display: flex; flex-wrap: wrap }
+.tools button { padding-inline: 0.45rem }
+.picture { position: relative; flex: 1 }
+
 .pill {
   padding: 0.15rem 0.65rem;
   border: 1px solid var(--tone);

@@ -14,6 +14,9 @@ import ./shell_picture { draw_safe_depths, draw_shell }
 const callouts_per_trouble = 3
 const callout_width = 170.0
 
+// In pixels. That's room for a birthday's dot on the rim.
+const rim_margin = 22.0
+
 // In pixels. That's room for the thinnest mark and its outline.
 const least_track_gap = 5.0
 
@@ -37,7 +40,7 @@ fn mark_at(camera: Camera, trouble: Trouble, age: F64) -> Vector {
 }
 
 pub fn cutaway_camera(coil: Coil, size: Vector) -> Camera {
-  Camera.portrait(coil, size, at(if has_callouts(size) { callout_width } else { 22.0 }, 40.0))
+  Camera.portrait(coil, size, at(if has_callouts(size) { callout_width } else { rim_margin }, rim_margin))
 }
 
 fn has_callouts(size: Vector) -> Bool { size.x >= 680.0 }
@@ -140,9 +143,9 @@ fn draw_callouts(pen: Pen, size: Vector, life: Life, all: [Callout]) {
 }
 
 fn draw_column(pen: Pen, size: Vector, life: Life, column: [Callout], side: F64) {
-  x = size.x / 2.0 + side * min(size.x / 2.0 - callout_width + 16.0, size.y * 0.62)
+  x = size.x / 2.0 + side * min(size.x / 2.0 - callout_width + 16.0, size.y * 0.72)
   for row, callout in column.sorted_by(it => it.anchor.y) {
-    end = at(x, size.y * (0.1 + 0.7 * (F64(row) + 0.5) / F64(column.size)))
+    end = at(x, (size.y - 16.0) * (F64(row) + 0.5) / F64(column.size))
     draw_callout(pen, life, callout, end, side)
   }
 }

@@ -18,6 +18,6 @@ pub fn Sightings.see(edit self, sea: Sea, plan: Plan) {
     == if before?.latest == plan { before?.earlier } else { before?.latest }
   claim every other: Sea { other == sea or @seas.get(other) == (old @seas).get(other) }
 
-  last = @seas.get(sea)?.latest
+  last = copy @seas.get(sea)?.latest
   if last != plan { @seas[sea] = Pair { latest: plan, earlier: last } }
 }

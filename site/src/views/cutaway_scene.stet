@@ -31,20 +31,25 @@ action save_picture() {
 pub view CutawayStage() {
   var shows_table = false
 
-  <div class="stage">
-    <canvas
-      id="stage"
-      role="img"
-      aria-label="The finished shell, with its troubles marked"
-      on.mount={await paint.animate(element, draw)}
-    ></canvas>
-    <div class="corner top-right">
-      <button class="ghost small" on.click={@shows_table = true}>"Every chamber"</button>
-      <button class="ghost small" on.click={save_picture()}>"Save picture"</button>
-      <button class="ghost small" on.click={sharing.copy_link()}>"Copy link"</button>
+  // The words and the buttons have a strip of their own, so that they never cover the picture's.
+  <div class="stage cutaway">
+    <header>
+      <p class="note">"The numbers show where its lip was on each birthday."</p>
+      <div class="tools">
+        <button class="ghost small" on.click={@shows_table = true}>"Every chamber"</button>
+        <button class="ghost small" on.click={save_picture()}>"Save picture"</button>
+        <button class="ghost small" on.click={sharing.copy_link()}>"Copy link"</button>
+      </div>
+    </header>
+    <div class="picture">
+      <canvas
+        id="stage"
+        role="img"
+        aria-label="The finished shell, with its troubles marked"
+        on.mount={await paint.animate(element, draw)}
+      ></canvas>
     </div>
     if @shows_table { <ChamberTable on.close={@shows_table = false}/> }
-    <p class="corner bottom-left note">"The numbers show where its lip was on each birthday."</p>
   </div>
 }
 

@@ -1,10 +1,10 @@
-import test_tabs { BrowserTab, becomes_true, css, open_tab, wait }
+import test_tabs { BrowserTab, becomes_true, css, open_blank_tab, open_tab, wait }
 import ../draw/camera { Camera }
 import ../draw/cutaway { cutaway_camera }
 import ../draw/paint { Lettering, at }
 import ../helpers {
-  FakeLettering, canvas_size, color, grade_walls, open_at_month, open_crumbling_shell, open_cutaway,
-  read_frame, texts_near,
+  FakeLettering, Writing, canvas_size, color, grade_walls, open_at_month, open_crumbling_shell,
+  open_cutaway, read_frame, texts_near,
 }
 import ../rules/coil { Coil }
 import ../rules/vector { Vector }
@@ -283,5 +283,25 @@ test "a crack's callout names its wall, or says how many cracked"
     expect under_callout(open_cutaway("Reef slope"), "6 yr 8 mo") == ["Wall 7 (safe to 350 m)"]
   } else {
     expect under_callout(open_crumbling_shell(), "3 yr 11 mo") == ["18 chambers cracked"]
+  }
+}
+
+test "on any screen, the picture's writing is inside it and clear of the buttons"
+    with Lettering = FakeLettering {} {
+  set_time_limit(120s)
+  tab = open_blank_tab()
+  (width, height) = each((320, 640), (360, 740), (740, 360), (1280, 800))
+  tab.add_touch_screen()
+  tab.resize(width, height)
+  tab.set_frame_rate(1)
+  tab.visit("/")
+  tab.click("Cutaway")
+  picture = tab.bounding_box(css("#stage"))
+  others = tab.bounding_boxes(css(".stage :is(button, p)"))
+  expect others.size >= 4 and not others.any(box => box.overlaps(picture))
+  stage = read_frame(tab).stage
+  expect stage.any(it => it.text == "12")
+  for Writing { place, .. } in stage {
+    expect 10.0 <= place.x <= picture.width - 10.0 and 10.0 <= place.y <= picture.height - 10.0
   }
 }
