@@ -8,8 +8,9 @@ import ../rules/report { Finding, Spell, Trouble, what_cracked }
 import ../rules/shell { Chamber }
 import ../rules/vector { Vector }
 import ./camera { Camera }
+import ./clearance { Patch, detour }
 import ./paint { Pen, at, curve, ink, ivory, mix }
-import ./shell_picture { draw_safe_depths, draw_shell }
+import ./shell_picture { depth_patch, draw_safe_depths, draw_shell }
 
 const callouts_per_trouble = 3
 const callout_width = 170.0
@@ -19,6 +20,10 @@ const rim_margin = 22.0
 
 // In pixels. That's room for the thinnest mark and its outline.
 const least_track_gap = 5.0
+const widest_mark = 7.0
+const dot_radius = 10.0
+
+type Year = Int where 1 <= it <= 12
 
 // Each trouble has its own track, so that none hides another. This gives how far across the tube it
 // is, and how many tracks lie outside it.
@@ -40,7 +45,11 @@ fn mark_at(camera: Camera, trouble: Trouble, age: F64) -> Vector {
 }
 
 pub fn cutaway_camera(coil: Coil, size: Vector) -> Camera {
-  Camera.portrait(coil, size, at(if has_callouts(size) { callout_width } else { rim_margin }, rim_margin))
+  Camera.portrait(
+    coil,
+    size,
+    at(if has_callouts(size) { callout_width } else { rim_margin }, rim_margin),
+  )
 }
 
 fn has_callouts(size: Vector) -> Bool { size.x >= 680.0 }
@@ -54,13 +63,75 @@ pub fn draw_cutaway(pen: Pen, size: Vector, life: Life, findings: [Finding]) {
   chambers = life.at(last_month).shell.chambers.map(flood_if_cracked)
   draw_backdrop(pen, size)
   draw_shell(pen, camera, chambers, adult_turns)
-  if has_callouts(size) { draw_callouts(pen, size, life, callouts(camera, findings)) }
-  draw_birthdays(pen, camera)
+  layout = lay_out(camera, size, chambers, findings)
+  for leader in layout.leaders { draw_callout(pen, life, leader) }
+  draw_birthdays(pen, camera, layout.years)
   for finding in findings {
     for spell in finding.spells { draw_mark(pen, camera, finding.trouble, spell) }
   }
 
-  draw_safe_depths(pen, camera, chambers, across: 0.42)
+  for depth in layout.depths {
+    draw_safe_depths(pen, camera, [depth.chamber], across: depth.across)
+  }
+}
+
+// A chamber's safe depth, which is written a share of the way across the tube.
+data Depth { chamber: Chamber, across: F64, patch: Patch }
+
+// A callout's line goes from its anchor by way of `bends` to `end`, and its words are on one side.
+data Leader { callout: Callout, bends: List<Vector>, end: Vector, side: F64 }
+
+fn Leader.line(self) -> List<Vector> { [@callout.anchor] + @bends + [@end] }
+
+data Layout { years: List<Year>, depths: List<Depth>, leaders: List<Leader> }
+
+// The depths keep clear of the marks and the birthdays, and the callouts' lines go round them all.
+fn lay_out(camera: Camera, size: Vector, chambers: [Chamber], findings: [Finding]) -> Layout {
+  years = birthdays(camera)
+  numbers = years.map(year => number_patch(camera, year))
+  dots = numbers.map(it => Patch { ..it, half: at(dot_radius, dot_radius) })
+  marks = findings.flat_map(it => it.spells.map(spell => mark_line(camera, it.trouble, spell)))
+  depths = place_depths(camera, chambers, dots, marks)
+  if not has_callouts(size) { return Layout { years, depths, leaders: [] } }
+
+  // A line that starts under a birthday's dot should still keep away from its number.
+  writing = numbers + dots.map(dot => dot.grown(2.0)) + depths.map(it => it.patch.grown(3.0))
+  all = callouts(camera, findings)
+  leaders = column(size, all[..all.size / 2], -1.0, writing)
+    + column(size, all[all.size / 2..], 1.0, writing)
+
+  // On the rare occasion that a line has no way round some writing, the writing is left out.
+  lines = leaders.map(leader => leader.line())
+  Layout {
+    years: years.filter(
+      year => not lines.any(line => number_patch(camera, year).is_crossed_by(line))
+    ),
+    depths: depths.filter(it => not lines.any(line => it.patch.is_crossed_by(line))),
+    leaders,
+  }
+}
+
+fn place_depths(
+  camera: Camera,
+  chambers: [Chamber],
+  dots: [Patch],
+  marks: [List<Vector>],
+) -> List<Depth> {
+  var depths = List<Depth>()
+  for chamber in chambers {
+    for across in [0.42, 0.34, 0.5, 0.26] {
+      patch = depth_patch(camera, chamber.room, across) else break
+      if dots.any(dot => dot.overlaps(patch)) or depths.any(it => it.patch.overlaps(patch)) {
+        continue
+      }
+
+      if marks.any(mark => patch.grown(widest_mark / 2.0 + 1.5).is_crossed_by(mark)) { continue }
+      depths.push(Depth { chamber, across, patch })
+      break
+    }
+  }
+
+  depths
 }
 
 // A chamber that cracked in the last month has had no time to fill.
@@ -77,41 +148,62 @@ fn draw_backdrop(pen: Pen, size: Vector) {
   pen.fill_rect(0, 0, size.x, size.y)
 }
 
-fn draw_mark(pen: Pen, camera: Camera, trouble: Trouble, spell: Spell) {
+fn mark_line(camera: Camera, trouble: Trouble, spell: Spell) -> List<Vector> {
   (from, to) = (F64(spell.from) - 0.2, F64(spell.to))
-  points =
-    curve((spell.to - spell.from) * 2 + 1, share => mark_at(camera, trouble, mix(from, to, share)))
-  width = (camera.width(mouth_at(from)) * 0.11).clamp(3.5, 7.0)
+  curve((spell.to - spell.from) * 2 + 1, share => mark_at(camera, trouble, mix(from, to, share)))
+}
+
+fn draw_mark(pen: Pen, camera: Camera, trouble: Trouble, spell: Spell) {
+  points = mark_line(camera, trouble, spell)
+  width = (camera.width(mouth_at(F64(spell.from) - 0.2)) * 0.11).clamp(3.5, widest_mark)
   paint.line(pen, points, ink, width + 3.0)
   paint.line(pen, points, trouble.color, width)
 }
 
-fn draw_birthdays(pen: Pen, camera: Camera) {
+fn draw_birthdays(pen: Pen, camera: Camera, years: [Year]) {
   // Each number is written where the lip was on that birthday.
   claim before paint.label(_, text, place, _, _) {
     any year in 1..=12 {
-      text == "{year}" and identical(place, beside_rim(camera, mouth_at(F64(year * 12))))
+      text == "{year}"
+        and identical(place, beside_rim(camera, mouth_at(F64(year * 12)), number_reach(year)))
     }
   }
 
-  for year in 1..=last_month / 12 {
-    turns = mouth_at(F64(year * 12))
-    if camera.coil.radius(turns) * camera.scale < 40.0 { continue }
-    place = beside_rim(camera, turns)
-    paint.dot(pen, place, 10.0, ivory)
+  for year in years {
+    place = number_patch(camera, year).center
+    paint.dot(pen, place, dot_radius, ivory)
     paint.label(pen, "{year}", place, ink)
   }
 }
 
-fn beside_rim(camera: Camera, turns: F64) -> Vector {
+// The years that are far enough from the axis to be numbered.
+fn birthdays(camera: Camera) -> List<Year> {
+  years: List<Year> = List.filled_by(last_month / 12, index => index + 1)
+  years.filter(year => camera.coil.radius(mouth_at(F64(year * 12))) * camera.scale >= 40.0)
+}
+
+// What a birthday's number covers.
+fn number_patch(camera: Camera, year: Int) -> Patch {
+  half = number_reach(year)
+  Patch { center: beside_rim(camera, mouth_at(F64(year * 12)), half), half }
+}
+
+fn number_reach(year: Int) -> Vector {
+  at(if year < 10 { 4.0 } else { 7.5 }, 5.0)
+}
+
+// Where the tube is narrow, a number stands further out, so that no mark covers it.
+fn beside_rim(camera: Camera, turns: F64, reach: Vector) -> Vector {
   rim = camera.spot(turns, 1.0)
   outward = (rim - camera.axis) / (rim - camera.axis).length()
-  rim + outward * 5.0
+  from_marks = (1.0 - track(:tipped).0) * camera.width(turns)
+  rim + outward * max(reach.length() + 2.0 - from_marks, 5.0)
 }
 
 data Callout { trouble: Trouble, spell: Spell, anchor: Vector }
 
-// Only the longest spells are named here, since there can be dozens. The report lists them all.
+// Only the longest spells are named here, since there can be dozens. The report has them all.
+// They're in order from left to right, and half of them go on each side.
 fn callouts(camera: Camera, findings: [Finding]) -> List<Callout> {
   // Each names a spell of its own trouble, and points to the middle of that spell's mark.
   claim every callout in result {
@@ -136,35 +228,42 @@ fn callouts(camera: Camera, findings: [Finding]) -> List<Callout> {
   all.sorted_by(callout => callout.anchor.x)
 }
 
-// Takes the callouts in order from left to right, and puts half of them on each side.
-fn draw_callouts(pen: Pen, size: Vector, life: Life, all: [Callout]) {
-  draw_column(pen, size, life, all[..all.size / 2], -1.0)
-  draw_column(pen, size, life, all[all.size / 2..], 1.0)
+fn column(size: Vector, members: [Callout], side: F64, writing: [Patch]) -> List<Leader> {
+  reach = min(size.x / 2.0 - callout_width + 16.0, size.y * 0.72)
+  between_columns = Patch { center: size / 2.0, half: at(reach, size.y / 2.0) }
+  rows = members.sorted_by(it => it.anchor.y)
+  List.filled_by(rows.size, row => {
+    end = at(size.x / 2.0 + side * reach, (size.y - 16.0) * (F64(row) + 0.5) / F64(rows.size))
+
+    // It leaves its words level, if there's room.
+    elbow = end - at(side * 24.0, 0.0)
+    goal = if writing.any(it => it.is_crossed_by([elbow, end])) { end } else { elbow }
+    bends: List<Vector> = if detour(rows[row].anchor, goal, writing, between_columns)
+        is some(bend) {
+      [bend, goal]
+    } else {
+      [goal]
+    }
+
+    Leader { callout: rows[row], bends, end, side }
+  })
 }
 
-fn draw_column(pen: Pen, size: Vector, life: Life, column: [Callout], side: F64) {
-  x = size.x / 2.0 + side * min(size.x / 2.0 - callout_width + 16.0, size.y * 0.72)
-  for row, callout in column.sorted_by(it => it.anchor.y) {
-    end = at(x, (size.y - 16.0) * (F64(row) + 0.5) / F64(column.size))
-    draw_callout(pen, life, callout, end, side)
-  }
-}
-
-fn draw_callout(pen: Pen, life: Life, callout: Callout, end: Vector, side: F64) {
+fn draw_callout(pen: Pen, life: Life, leader: Leader) {
   claim before paint.line(_, points, _, _) {
-    points.size > 0 and identical(points[0], callout.anchor)
+    points.size > 0 and identical(points[0], leader.callout.anchor)
   }
 
   claim before paint.label(_, text, _, _, _) {
-    text == callout.trouble.label
-      or text == callout.spell.ages()
-      or (callout.trouble == :cracked and text == what_cracked(life, callout.spell))
+    text == leader.callout.trouble.label
+      or text == leader.callout.spell.ages()
+      or (leader.callout.trouble == :cracked and text == what_cracked(life, leader.callout.spell))
   }
 
+  Leader { callout, end, side, .. } = leader
   align: CanvasTextAlign = if side < 0.0 { :right } else { :left }
   color = callout.trouble.color
-  leader = [callout.anchor, end - at(side * 24.0, 0.0), end]
-  paint.line(pen, leader, color)
+  paint.line(pen, leader.line(), color)
   paint.label(pen, callout.trouble.label, end + at(side * 8.0, -8.0), color, align)
   paint.label(pen, callout.spell.ages(), end + at(side * 8.0, 8.0), ivory, align)
 

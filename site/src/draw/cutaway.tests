@@ -1,8 +1,11 @@
 import test_tabs { open_tab }
 import ../helpers { canvas_size, color }
 import ../rules/age { Month }
+import ../rules/examples { first_draft }
 import ../rules/plan { Plan }
 import ../rules/report { findings }
+import ../rules/sea { Sea }
+import ../rules/sketches { Sketch }
 
 test "of many spells, the three longest get callouts" {
   spells =
@@ -51,6 +54,74 @@ test "a mark stays by the lip of its age, and clear of the others" (coil: Coil, 
     expect lip.any(point => (point - place).length() < 7.0)
     for other in Trouble.all {
       expect other == trouble or (mark_at(camera, other, age) - place).length() > 4.0
+    }
+  }
+}
+
+// Points that are a pixel or less apart, all along a line.
+fn along(line: [Vector]) -> List<Vector> {
+  var points = List<Vector>()
+  for index in 1..line.size {
+    (from, way) = (line[index - 1], line[index] - line[index - 1])
+    points += curve(way.length().to_int_clamped() + 1, share => from + way * share)
+  }
+
+  points
+}
+
+// The canvas in a laptop's window, a large one, the narrowest and lowest with callouts, and a
+// phone.
+const sizes = [
+  at(882.0, 451.0), at(1360.0, 800.0), at(680.0, 800.0), at(860.0, 296.0), at(342.0, 250.0),
+]
+
+// Checks a cutaway's writing, and returns how many birthdays and depths are written.
+fn expect_legible(life: Life, size: Vector) -> Int {
+  camera = cutaway_camera(life.plan.coil, size)
+  all = findings(life)
+  layout = lay_out(camera, size, life.at(last_month).shell.chambers, all)
+  lines = layout.leaders.flat_map(leader => along(leader.line()))
+  marks =
+    all.flat_map(it => it.spells.flat_map(spell => along(mark_line(camera, it.trouble, spell))))
+
+  // The longest callout, "10 yr 11 mo to 11 yr 10 mo", is 144 pixels wide.
+  words = layout.leaders.map(it => Patch {
+    center: it.end + at(it.side * 80.0, 8.0),
+    half: at(72.0, 22.0),
+  })
+
+  numbers = layout.years.map(year => Patch {
+    center: number_patch(camera, year).center,
+    half: at(if year < 10 { 3.5 } else { 7.0 }, 4.5),
+  })
+
+  writing = words + numbers + layout.depths.map(it => it.patch)
+  canvas = Patch { center: size / 2.0, half: size / 2.0 }
+  for index, patch in writing {
+    expect canvas.has(patch.center - patch.half) and canvas.has(patch.center + patch.half)
+    expect not lines.any(point => patch.has(point))
+    expect not marks.any(point => patch.grown(1.5).has(point))
+    expect not writing[..index].any(other => other.overlaps(patch))
+  }
+
+  layout.years.size + layout.depths.size
+}
+
+test "no line, mark or other writing touches a cutaway's writing" (sketch: Sketch, sea: Sea) {
+  set_time_limit(120s)
+  life = Life(sketch.plan(), sea)
+  for size in sizes { _ = expect_legible(life, size) }
+}
+
+test "the first drafts stay legible without losing a birthday or a depth" {
+  for sea in Sea.all {
+    life = Life(first_draft(sea), sea)
+    for size in sizes {
+      camera = cutaway_camera(life.plan.coil, size)
+      chambers = life.at(last_month).shell.chambers
+      roomy = birthdays(camera).size
+        + chambers.count(it => depth_patch(camera, it.room, 0.42) is not none)
+      expect (sea, size, expect_legible(life, size)) == (sea, size, roomy)
     }
   }
 }

@@ -3,6 +3,7 @@ import browser
 import ../rules/report { Trouble }
 import ../rules/shell { Chamber, Room }
 import ./camera { Camera }
+import ./clearance { Patch }
 import ./paint { Pen, curve, ink, ivory, mix }
 
 const water_color = "#1f7f9c"
@@ -103,13 +104,26 @@ pub fn draw_safe_depths(pen: Pen, camera: Camera, chambers: [Chamber], across: F
   }
 
   for chamber in chambers {
-    room = chamber.room
-    length = (camera.spot(room.to, across) - camera.spot(room.from, across)).length()
-    if length < 40.0 or camera.width(room.from) < 52.0 { continue }
-    place = camera.spot(mix(room.from, room.to, 0.5), across)
+    patch = depth_patch(camera, chamber.room, across) else continue
 
     // Ink shows on both pearl and clear water, wherever the line between them falls.
     is_flooded = chamber.crack is not none and chamber.gas == 0.0
-    paint.label(pen, "{room.wall.safe_depth()} m", place, if is_flooded { ivory } else { ink })
+    if is_flooded {
+      // This covers the crack, which would run through the words.
+      half = paint.at(patch.half.x - 4.0, 0.0)
+      paint.line(pen, [patch.center - half, patch.center + half], flood_color, 14.0)
+    }
+
+    paint.label(pen, "{chamber.room.wall.safe_depth()} m", patch.center, if is_flooded { ivory } else { ink })
+  }
+}
+
+// What a room's safe depth would cover, if the room is large enough to have it written in.
+pub fn depth_patch(camera: Camera, room: Room, across: F64) -> Patch? {
+  length = (camera.spot(room.to, across) - camera.spot(room.from, across)).length()
+  if length < 40.0 or camera.width(room.from) < 52.0 { return none }
+  Patch {
+    center: camera.spot(mix(room.from, room.to, 0.5), across),
+    half: paint.at(if room.wall.safe_depth() < 1000 { 17.0 } else { 20.5 }, 6.0),
   }
 }

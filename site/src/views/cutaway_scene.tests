@@ -157,8 +157,8 @@ test "each callout gives the ages of the mark that it points to" with Lettering 
     expect texts_near(stage, place - at(0.0, 16.0), 1.0) == [trouble]
 
     // Its line leaves the words level, and then bends toward the mark. It can be seen only until it
-    // reaches the bright shell.
-    mark = lip_at(tab, middle, share)
+    // reaches the bright shell. One heads for a point beside its mark, to get round the 6.
+    mark = lip_at(tab, middle, share) + if middle == 73.5 { at(-11.0, 14.0) } else { Vector {} }
     bend = place + at(if place.x < mark.x { 32.0 } else { -32.0 }, -8.0)
     onward = bend + (mark - bend) * (16.0 / (mark - bend).length())
     expect has_line(tab, onward) and not has_line(tab, onward + at(0.0, 4.0))
@@ -304,4 +304,22 @@ test "on any screen, the picture's writing is inside it and clear of the buttons
   for Writing { place, .. } in stage {
     expect 10.0 <= place.x <= picture.width - 10.0 and 10.0 <= place.y <= picture.height - 10.0
   }
+}
+
+test "a callout's line is drawn round the depth that it would have crossed"
+    with Lettering = FakeLettering {} {
+  set_time_limit(120s)
+  tab = open_cutaway("Reef slope")
+  depths = read_frame(tab).stage.filter(it => it.text == "550 m")
+  tab.set_frame_rate(1)
+
+  // The one furthest right is between a mark for sinking and its callout. Pearl has more red than
+  // blue, and that line has less.
+  place = depths.max_by(it => it.place.x)?.place else panic("no depth is written")
+  bluish = List.filled_by(41, step => step - 20).filter(down => {
+    pixel = tab.color_at(css("#stage"), place.x - 10.0, place.y + F64(down))
+    pixel.b > pixel.r + 10
+  })
+
+  expect depths.size == 5 and not bluish.is_empty() and bluish.all(down => down.abs() > 6)
 }
