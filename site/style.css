@@ -56,9 +56,10 @@ h1, h2, h3, p { margin: 0 }
 
 .cutaway { display: flex; flex-direction: column }
 .cutaway > header { display: flex; flex-wrap: wrap; align-items: center; justify-content: space-between; padding: 0.3rem 0.4rem }
-.cutaway > header p { padding: 0 0.45rem }
+.cutaway > header p { padding: 0 0.45em; font-size: min(0.82rem, 3.5vw) }
 .tools { display: flex; flex-wrap: wrap }
-.tools button { padding-inline: 0.45rem }
+.tools button { padding-inline: 0.45em; font-size: min(0.82rem, 3.5vw) }
+.tools button:first-child { min-width: 5.3em }
 .picture { position: relative; flex: 1 }
 
 .pill {

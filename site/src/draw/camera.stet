@@ -12,15 +12,31 @@ pub data Camera { coil: Coil, axis: Vector, scale: F64, swing: F64 }
 // Frames a full-grown shell with its head level, leaving `margin` pixels clear on each side.
 pub fn Camera.portrait(coil: Coil, size: Vector, margin: Vector) -> Camera {
   unit = Camera { coil, axis: Vector {}, scale: 1.0, swing: -adult_turns - head_lead }
+  (low, high) = corners(unit.along(adult_turns - 1.0, adult_turns, 1.0))
+  (room, extent) = (size - margin * 2.0, high - low)
+  scale = max(min(room.x / extent.x, room.y / extent.y), 0.1)
+  Camera { ..unit, scale, axis: size / 2.0 - (low + high) * (scale / 2.0) }
+}
+
+// The same view, enlarged so that the shell as far as `turns` just fits in a circle.
+pub fn Camera.close_up(self, turns: F64, center: Vector, radius: F64) -> Camera {
+  rim = Camera { ..self, axis: Vector {}, scale: 1.0 }.along(turns - 1.0, turns, 1.0)
+  (low, high) = corners(rim)
+  middle = (low + high) / 2.0
+  reach = rim.map(point => (point - middle).length()).max() else panic("a rim has no points")
+  scale = max(radius / reach, 0.1)
+  Camera { ..self, scale, axis: center - middle * scale }
+}
+
+// The corners of the least box that holds these points and the origin.
+fn corners(points: [Vector]) -> (Vector, Vector) {
   var low = Vector {}, high = Vector {}
-  for point in unit.along(adult_turns - 1.0, adult_turns, 1.0) {
+  for point in points {
     low = at(min(low.x, point.x), min(low.y, point.y))
     high = at(max(high.x, point.x), max(high.y, point.y))
   }
 
-  (room, extent) = (size - margin * 2.0, high - low)
-  scale = max(min(room.x / extent.x, room.y / extent.y), 0.1)
-  Camera { ..unit, scale, axis: size / 2.0 - (low + high) * (scale / 2.0) }
+  (low, high)
 }
 
 pub fn plan_camera(coil: Coil, size: Vector) -> Camera {

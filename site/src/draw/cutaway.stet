@@ -1,7 +1,8 @@
 // The finished shell. A shell grows at its lip, so each stretch of its rim belongs to one age, and
 // that's where the troubles of that age are marked.
 import browser
-import ../rules/age { last_month }
+import math { tau }
+import ../rules/age { Month, last_month }
 import ../rules/coil { Coil, adult_turns, mouth_at }
 import ../rules/life { Life }
 import ../rules/report { Finding, Spell, Trouble, what_cracked }
@@ -9,9 +10,10 @@ import ../rules/shell { Chamber }
 import ../rules/vector { Vector }
 import ./camera { Camera }
 import ./clearance { Patch, detour }
-import ./paint { Pen, at, curve, ink, ivory, mix }
+import ./paint { Pen, at, curve, ink, ivory, mist, mix }
 import ./shell_picture { depth_patch, draw_safe_depths, draw_shell }
 
+const last_magnified_month = 36
 const callouts_per_trouble = 3
 const callout_width = 170.0
 
@@ -54,22 +56,55 @@ pub fn cutaway_camera(coil: Coil, size: Vector) -> Camera {
 
 fn has_callouts(size: Vector) -> Bool { size.x >= 680.0 }
 
-pub fn draw_cutaway(pen: Pen, size: Vector, life: Life, findings: [Finding]) {
+// How the shell sits on the canvas. A magnified one is seen through a round lens of this radius, so
+// that the callouts still have a plain background.
+pub data Framing { size: Vector, camera: Camera, lens: F64? = none }
+
+pub fn Framing.new(coil: Coil, size: Vector, is_magnified: Bool) -> Framing {
+  whole = cutaway_camera(coil, size)
+  if not is_magnified { return Framing { size, camera: whole } }
+  beside = if has_callouts(size) { callout_width } else { 4.0 }
+  lens = max(min(size.x / 2.0 - beside, size.y / 2.0 - 4.0), 0.0)
+  camera = whole.close_up(mouth_at(F64(last_magnified_month)), size / 2.0, lens - rim_margin)
+  Framing { size, camera, lens }
+}
+
+// Whether all that's within `reach` of a place can be seen.
+fn Framing.shows(self, place: Vector, reach: F64) -> Bool {
+  lens = @lens else return true
+  (place - @size / 2.0).length() + reach <= lens
+}
+
+// Hides all that's drawn outside the lens, until the pen is restored.
+fn Framing.clip(self, pen: Pen) {
+  pen.save()
+  lens = @lens else return
+  pen.begin_path()
+  pen.arc(@size.x / 2.0, @size.y / 2.0, lens, 0, tau)
+  pen.clip()
+}
+
+pub fn draw_cutaway(pen: Pen, framing: Framing, life: Life, findings: [Finding]) {
   claim before draw_shell(_, _, drawn, _, _) {
     every chamber in drawn { chamber.crack is none or chamber.gas == 0.0 }
   }
 
-  camera = cutaway_camera(life.plan.coil, size)
+  camera = framing.camera
   chambers = life.at(last_month).shell.chambers.map(flood_if_cracked)
-  draw_backdrop(pen, size)
+  draw_backdrop(pen, framing)
+  framing.clip(pen)
   draw_shell(pen, camera, chambers, adult_turns)
-  layout = lay_out(camera, size, chambers, findings)
+  pen.restore()
+
+  layout = lay_out(framing, chambers, findings)
   for leader in layout.leaders { draw_callout(pen, life, leader) }
   draw_birthdays(pen, camera, layout.years)
+  framing.clip(pen)
   for finding in findings {
     for spell in finding.spells { draw_mark(pen, camera, finding.trouble, spell) }
   }
 
+  pen.restore()
   for depth in layout.depths {
     draw_safe_depths(pen, camera, [depth.chamber], across: depth.across)
   }
@@ -86,17 +121,24 @@ fn Leader.line(self) -> List<Vector> { [@callout.anchor] + @bends + [@end] }
 data Layout { years: List<Year>, depths: List<Depth>, leaders: List<Leader> }
 
 // The depths keep clear of the marks and the birthdays, and the callouts' lines go round them all.
-fn lay_out(camera: Camera, size: Vector, chambers: [Chamber], findings: [Finding]) -> Layout {
-  years = birthdays(camera)
+fn lay_out(framing: Framing, chambers: [Chamber], findings: [Finding]) -> Layout {
+  Framing { size, camera, lens } = framing
+  years =
+    birthdays(camera).filter(year => framing.shows(number_patch(camera, year).center, dot_radius))
   numbers = years.map(year => number_patch(camera, year))
   dots = numbers.map(it => Patch { ..it, half: at(dot_radius, dot_radius) })
   marks = findings.flat_map(it => it.spells.map(spell => mark_line(camera, it.trouble, spell)))
   depths = place_depths(camera, chambers, dots, marks)
+    .filter(it => framing.shows(it.patch.center, it.patch.half.length()))
   if not has_callouts(size) { return Layout { years, depths, leaders: [] } }
 
   // A line that starts under a birthday's dot should still keep away from its number.
   writing = numbers + dots.map(dot => dot.grown(2.0)) + depths.map(it => it.patch.grown(3.0))
-  all = callouts(camera, findings)
+  all = callouts(
+    camera,
+    findings,
+    until: if lens is none { last_month } else { last_magnified_month },
+  )
   leaders = column(size, all[..all.size / 2], -1.0, writing)
     + column(size, all[all.size / 2..], 1.0, writing)
 
@@ -139,13 +181,17 @@ fn flood_if_cracked(chamber: Chamber) -> Chamber {
   if chamber.crack is none { chamber } else { Chamber { ..chamber, gas: 0.0 } }
 }
 
-fn draw_backdrop(pen: Pen, size: Vector) {
-  middle = size / 2.0
+fn draw_backdrop(pen: Pen, framing: Framing) {
+  (size, middle) = (framing.size, framing.size / 2.0)
   glow = pen.create_radial_gradient(middle.x, middle.y, 0, middle.x, middle.y, middle.length())
   glow.add_color_stop(0, "#1b3c4e")
   glow.add_color_stop(1, "#06141f")
   pen.fill_style = glow
   pen.fill_rect(0, 0, size.x, size.y)
+  if framing.lens is some(lens) {
+    paint.dot(pen, middle, lens + 2.0, mist)
+    paint.dot(pen, middle, lens, "#153040")
+  }
 }
 
 fn mark_line(camera: Camera, trouble: Trouble, spell: Spell) -> List<Vector> {
@@ -204,23 +250,26 @@ data Callout { trouble: Trouble, spell: Spell, anchor: Vector }
 
 // Only the longest spells are named here, since there can be dozens. The report has them all.
 // They're in order from left to right, and half of them go on each side.
-fn callouts(camera: Camera, findings: [Finding]) -> List<Callout> {
-  // Each names a spell of its own trouble, and points to the middle of that spell's mark.
+fn callouts(camera: Camera, findings: [Finding], until: Month = last_month) -> List<Callout> {
+  // Each names a spell of its own trouble, and points to the middle of that spell's mark, or of the
+  // part up to `until`.
   claim every callout in result {
     findings.any(it => it.trouble == callout.trouble and it.spells.has(callout.spell))
   }
 
   claim every callout in result {
-    middle = F64(callout.spell.from + callout.spell.to) / 2.0
-    identical(callout.anchor, mark_at(camera, callout.trouble, middle))
+    middle = F64(callout.spell.from + min(callout.spell.to, until)) / 2.0
+    callout.spell.from <= until
+      and identical(callout.anchor, mark_at(camera, callout.trouble, middle))
   }
 
   var all = List<Callout>()
   for finding in findings {
-    var longest = finding.spells.sorted_by(spell => spell.from - spell.to)
+    var longest =
+      finding.spells.filter(spell => spell.from <= until).sorted_by(spell => spell.from - spell.to)
     longest.truncate(callouts_per_trouble)
     for spell in longest {
-      anchor = mark_at(camera, finding.trouble, F64(spell.from + spell.to) / 2.0)
+      anchor = mark_at(camera, finding.trouble, F64(spell.from + min(spell.to, until)) / 2.0)
       all.push(Callout { trouble: finding.trouble, spell, anchor })
     }
   }
@@ -238,13 +287,8 @@ fn column(size: Vector, members: [Callout], side: F64, writing: [Patch]) -> List
     // It leaves its words level, if there's room.
     elbow = end - at(side * 24.0, 0.0)
     goal = if writing.any(it => it.is_crossed_by([elbow, end])) { end } else { elbow }
-    bends: List<Vector> = if detour(rows[row].anchor, goal, writing, between_columns)
-        is some(bend) {
-      [bend, goal]
-    } else {
-      [goal]
-    }
-
+    bend = detour(rows[row].anchor, goal, writing, between_columns)
+    bends: List<Vector> = if bend is some(point) { [point, goal] } else { [goal] }
     Leader { callout: rows[row], bends, end, side }
   })
 }

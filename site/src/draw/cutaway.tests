@@ -76,10 +76,11 @@ const sizes = [
 ]
 
 // Checks a cutaway's writing, and returns how many birthdays and depths are written.
-fn expect_legible(life: Life, size: Vector) -> Int {
-  camera = cutaway_camera(life.plan.coil, size)
+fn expect_legible(life: Life, size: Vector, is_magnified: Bool = false) -> Int {
+  framing = Framing(life.plan.coil, size, is_magnified)
+  camera = framing.camera
   all = findings(life)
-  layout = lay_out(camera, size, life.at(last_month).shell.chambers, all)
+  layout = lay_out(framing, life.at(last_month).shell.chambers, all)
   lines = layout.leaders.flat_map(leader => along(leader.line()))
   marks =
     all.flat_map(it => it.spells.flat_map(spell => along(mark_line(camera, it.trouble, spell))))
@@ -100,7 +101,7 @@ fn expect_legible(life: Life, size: Vector) -> Int {
   for index, patch in writing {
     expect canvas.has(patch.center - patch.half) and canvas.has(patch.center + patch.half)
     expect not lines.any(point => patch.has(point))
-    expect not marks.any(point => patch.grown(1.5).has(point))
+    expect not marks.any(point => patch.grown(1.5).has(point) and framing.shows(point, 0.0))
     expect not writing[..index].any(other => other.overlaps(patch))
   }
 
@@ -110,7 +111,9 @@ fn expect_legible(life: Life, size: Vector) -> Int {
 test "no line, mark or other writing touches a cutaway's writing" (sketch: Sketch, sea: Sea) {
   set_time_limit(120s)
   life = Life(sketch.plan(), sea)
-  for size in sizes { _ = expect_legible(life, size) }
+  for size in sizes {
+    for is_magnified in [false, true] { _ = expect_legible(life, size, is_magnified: is_magnified) }
+  }
 }
 
 test "the first drafts stay legible without losing a birthday or a depth" {
@@ -124,4 +127,29 @@ test "the first drafts stay legible without losing a birthday or a depth" {
       expect (sea, size, expect_legible(life, size)) == (sea, size, roomy)
     }
   }
+}
+
+test "the lens holds all of the first three years, much larger and with their birthdays" (
+  coil: Coil,
+) {
+  for size in sizes {
+    framing = Framing(coil, size, true)
+    expect framing.camera.scale > 2.5 * cutaway_camera(coil, size).scale
+    expect framing.camera.along(0.0, 2.0, 1.0).all(point => framing.shows(point, 10.0))
+    expect lay_out(framing, [], []).years[..3] == [1, 2, 3]
+  }
+}
+
+test "a magnified spell's callout points to the part that's in the first three years" {
+  spells = [(0, 0), (30, 144)].map(((from, to)) => Spell { from, to })
+  framing = Framing(Coil { widening: 30, tightness: 100 }, sizes[0], true)
+  found = [
+    Finding { trouble: :sank, spells, summary: "", advice: "" },
+    Finding { trouble: :cracked, spells: [Spell { from: 37, to: 37 }], summary: "", advice: "" },
+  ]
+  anchors = lay_out(framing, [], found).leaders
+    .map(it => it.callout)
+    .sorted_by(it => it.spell.from)
+    .map(it => it.anchor)
+  expect anchors == [0.0, 33.0].map(age => mark_at(framing.camera, :sank, age))
 }

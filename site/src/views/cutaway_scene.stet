@@ -1,7 +1,7 @@
 // The finished shell, and the report on its life.
 import browser
 import widgets/toasts
-import ../draw/cutaway { draw_cutaway }
+import ../draw/cutaway { Framing, draw_cutaway }
 import ../draw/paint { Pen }
 import ../rules/report { Figures, Finding }
 import ../rules/vector { Vector }
@@ -12,10 +12,6 @@ import ./comparison { Comparison }
 import ./help_section { HelpSection }
 
 const ages_at_first = 6
-
-fn draw(pen: Pen, size: Vector, _clock: F64) {
-  draw_cutaway(pen, size, playback.life, playback.findings)
-}
 
 action save_picture() {
   skip if running
@@ -30,12 +26,21 @@ action save_picture() {
 
 pub view CutawayStage() {
   var shows_table = false
+  var is_magnified = false
+
+  fn draw(pen: Pen, size: Vector) {
+    framing = Framing(playback.life.plan.coil, size, @is_magnified)
+    draw_cutaway(pen, framing, playback.life, playback.findings)
+  }
 
   // The words and the buttons have a strip of their own, so that they never cover the picture's.
   <div class="stage cutaway">
     <header>
       <p class="note">"The numbers show where its lip was on each birthday."</p>
       <div class="tools">
+        <button class="ghost small" on.click={@is_magnified = not @is_magnified}>
+          if @is_magnified { "Zoom out" } else { "Magnify" }
+        </button>
         <button class="ghost small" on.click={@shows_table = true}>"Every chamber"</button>
         <button class="ghost small" on.click={save_picture()}>"Save picture"</button>
         <button class="ghost small" on.click={sharing.copy_link()}>"Copy link"</button>
@@ -45,8 +50,8 @@ pub view CutawayStage() {
       <canvas
         id="stage"
         role="img"
-        aria-label="The finished shell, with its troubles marked"
-        on.mount={await paint.animate(element, draw)}
+        aria-label="{if @is_magnified { "The shell's first three years" } else { "The finished shell" }}, with its troubles marked"
+        on.mount={await paint.animate(element, (pen, size, _) => draw(pen, size))}
       ></canvas>
     </div>
     if @shows_table { <ChamberTable on.close={@shows_table = false}/> }

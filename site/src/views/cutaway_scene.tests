@@ -1,6 +1,6 @@
 import test_tabs { BrowserTab, becomes_true, css, open_blank_tab, open_tab, wait }
 import ../draw/camera { Camera }
-import ../draw/cutaway { cutaway_camera }
+import ../draw/cutaway { Framing, cutaway_camera }
 import ../draw/paint { Lettering, at }
 import ../helpers {
   FakeLettering, Writing, canvas_size, color, grade_walls, open_at_month, open_crumbling_shell,
@@ -298,7 +298,10 @@ test "on any screen, the picture's writing is inside it and clear of the buttons
   tab.click("Cutaway")
   picture = tab.bounding_box(css("#stage"))
   others = tab.bounding_boxes(css(".stage :is(button, p)"))
-  expect others.size >= 4 and not others.any(box => box.overlaps(picture))
+  expect others.size == 5 and not others.any(box => box.overlaps(picture))
+
+  // The buttons are in one row, which leaves the picture most of the room.
+  expect picture.height > 200.0
   stage = read_frame(tab).stage
   expect stage.any(it => it.text == "12")
   for Writing { place, .. } in stage {
@@ -322,4 +325,47 @@ test "a callout's line is drawn round the depth that it would have crossed"
   })
 
   expect depths.size == 5 and not bluish.is_empty() and bluish.all(down => down.abs() > 6)
+}
+
+type Hand = pointer | finger | keyboard
+
+fn activate(tab: BrowserTab, button: Str, hand: Hand) {
+  match hand {
+    :pointer => tab.click(button)
+    :finger => tab.tap(button)
+    :keyboard => tab.press_in(button, "enter")
+  }
+}
+
+test "the middle can be magnified and put back, by pointer, touch or keyboard" {
+  set_time_limit(120s)
+  tab = open_cutaway("Reef slope")
+  hand = each(Hand.pointer, Hand.finger, Hand.keyboard)
+  if hand == :finger { tab.resize(360, 740) }
+  activate(tab, "Magnify", hand)
+  close = Framing(Coil { widening: 28, tightness: 100 }, canvas_size(tab, "#stage"), true).camera
+  sank = close.spot(1.5 + 14.9 / 72.0, 0.74)
+  expect color(tab, "#stage", sank) == "#a58bff"
+  activate(tab, "Zoom out", hand)
+  expect color(tab, "#stage", sank) != "#a58bff" and color_at_age(tab, 120, 0.88) == "#ffc53d"
+}
+
+test "the magnified middle has its own birthdays, depths and callouts"
+    with Lettering = FakeLettering {} {
+  set_time_limit(120s)
+  tab = open_cutaway("Reef slope")
+  tab.click("Magnify")
+  stage = read_frame(tab).stage
+  close = Framing(Coil { widening: 28, tightness: 100 }, canvas_size(tab, "#stage"), true).camera
+  for year in 1..=3 {
+    expect texts_near(stage, close.spot(1.5 + F64(year) / 6.0, 1.0), 6.0) == ["{year}"]
+  }
+
+  // Wall 7 closes the chamber from month 27 to month 39.
+  expect texts_near(stage, close.spot(close.coil.rear_at(33.0), 0.45), 20.0) == ["350 m"]
+  expect stage
+      .filter(it => it.text.ends_with(" mo") or it.text.ends_with(" yr"))
+      .map(it => it.text)
+      .sorted()
+    == ["1 yr 3 mo", "3 mo"]
 }
