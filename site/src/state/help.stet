@@ -30,8 +30,6 @@ pub action ask() {
 
 // Makes an offer the plan, and shows its cutaway. Returns false if it's refused.
 pub fn accept(offer: Offer) -> Bool {
-  claim before workshop.adopt(_) { workshop.is_current returned true }
-
   if not workshop.is_current(playback.life.sea, playback.life.plan) {
     toasts.show(
       "Another tab has changed this sea's plan since this life was grown, so nothing was changed. Go to Plan to see it.",
