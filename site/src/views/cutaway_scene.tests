@@ -4,7 +4,7 @@ import ../draw/cutaway { Framing, cutaway_camera }
 import ../draw/paint { Lettering, at }
 import ../helpers {
   FakeLettering, Writing, canvas_size, color, grade_walls, open_at_month, open_crumbling_shell,
-  open_cutaway, read_frame, texts_near,
+  open_cutaway, read_frame, take_offer, texts_near,
 }
 import ../rules/coil { Coil }
 import ../rules/vector { Vector }
@@ -368,4 +368,12 @@ test "the magnified middle has its own birthdays, depths and callouts"
       .map(it => it.text)
       .sorted()
     == ["1 yr 3 mo", "3 mo"]
+}
+
+test "the next life starts with six ages again" {
+  set_time_limit(120s)
+  tab = open_crumbling_shell()
+  tab.click("Show 17 more")
+  take_offer(tab, 2)
+  expect tab.count(css(".cracked .pill")) == 6 and not tab.is_visible("Cracked 40 chambers")
 }
