@@ -108,11 +108,17 @@ fn expect_legible(life: Life, size: Vector, is_magnified: Bool = false) -> Int {
   layout.years.size + layout.depths.size
 }
 
-test "no line, mark or other writing touches a cutaway's writing" (sketch: Sketch, sea: Sea) {
+type Screen = Int where 0 <= it < 5
+
+test "no line, mark or other writing touches a cutaway's writing" (
+  sketch: Sketch,
+  sea: Sea,
+  screen: Screen,
+) {
   set_time_limit(120s)
   life = Life(sketch.plan(), sea)
-  for size in sizes {
-    for is_magnified in [false, true] { _ = expect_legible(life, size, is_magnified: is_magnified) }
+  for is_magnified in [false, true] {
+    _ = expect_legible(life, sizes[screen], is_magnified: is_magnified)
   }
 }
 
@@ -152,4 +158,9 @@ test "a magnified spell's callout points to the part that's in the first three y
     .sorted_by(it => it.spell.from)
     .map(it => it.anchor)
   expect anchors == [0.0, 33.0].map(age => mark_at(framing.camera, :sank, age))
+}
+
+test "the marks on the narrowest tube leave its birthdays legible" {
+  life = Life(Plan(Coil { widening: 20, tightness: 0 }, 2, 2, 2), :reef)
+  for size in sizes { expect expect_legible(life, size) >= 6 }
 }

@@ -114,7 +114,12 @@ pub fn draw_safe_depths(pen: Pen, camera: Camera, chambers: [Chamber], across: F
       paint.line(pen, [patch.center - half, patch.center + half], flood_color, 14.0)
     }
 
-    paint.label(pen, "{chamber.room.wall.safe_depth()} m", patch.center, if is_flooded { ivory } else { ink })
+    paint.label(
+      pen,
+      "{chamber.room.wall.safe_depth()} m",
+      patch.center,
+      if is_flooded { ivory } else { ink },
+    )
   }
 }
 
