@@ -1,0 +1,54 @@
+// Changes to one wall of an animal that's partway through its life. The months up to and including
+// its age have been lived, so no change reaches into them.
+import ./age { Month }
+import ./plan { Plan, Thickness }
+
+// A wall that's added goes behind the chosen one, and so takes its position in the list.
+pub type Edit = move(month: Int) | thicken(Thickness) | add | remove
+
+pub fn is_sealed(plan: Plan, index: Int, age: Month) -> Bool {
+  require 0 <= index < plan.walls.size
+
+  plan.walls[index].month <= age
+}
+
+// The position of the next wall to be sealed, or of the last if they all are.
+pub fn next_wall(plan: Plan, age: Month) -> Int {
+  plan.walls.find_where(wall => wall.month > age) else plan.walls.size - 1
+}
+
+// The first and last month that a wall can be moved to. A sealed one has only its own.
+pub fn leeway(plan: Plan, index: Int, age: Month) -> (Int, Int) {
+  require 0 <= index < plan.walls.size
+
+  if is_sealed(plan, index, age) { return (plan.walls[index].month, plan.walls[index].month) }
+  (earliest, latest) = plan.leeway(index)
+  (max(earliest, age + 1), latest)
+}
+
+// The month for a new wall behind this one: halfway through its chamber, or else next month if
+// that has been lived.
+pub fn split_point(plan: Plan, index: Int, age: Month) -> Month? {
+  require 0 <= index < plan.walls.size
+
+  month = max(try plan.split_point(index), age + 1)
+  if month < plan.walls[index].month { month } else { none }
+}
+
+// Gives the plan back as it was if the wall is sealed, or if Plan would refuse the edit too.
+pub fn revise(plan: Plan, index: Int, age: Month, change: Edit) -> Plan {
+  require 0 <= index < plan.walls.size
+
+  if is_sealed(plan, index, age) { return plan }
+  var revised = plan
+  match change {
+    :move(month) => revised.move_wall(index, max(month, age + 1))
+    :thicken(thickness) => revised.set_thickness(index, thickness)
+    :add => if split_point(plan, index, age) is some(month) {
+      _ = revised.add_wall(month) else panic("there's no room for the wall")
+    }
+    :remove => revised.remove_wall(index)
+  }
+
+  revised
+}
