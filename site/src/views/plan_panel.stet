@@ -1,16 +1,15 @@
 // The controls for planning a shell.
-import icons { Icon }
-import ../rules/age { age_text }
 import ../rules/coil { Coil, Tightness, Widening }
 import ../rules/plan { fewest_walls, most_walls, thickest, thinnest }
 import ../rules/sea { Sea }
 import ../state/workshop
+import ./controls { Slider, WallControls }
 
 pub view PlanPanel() {
   <SeaChoice/>
   <CoilControls/>
   <LayoutControls/>
-  <WallControls/>
+  <SelectedWall/>
 }
 
 view SeaChoice() {
@@ -37,7 +36,7 @@ view CoilControls() {
 
   <section>
     <h2>"The coil " <small>"sets its tilt, and its walls' size"</small></h2>
-    <Slider
+    <PlanSlider
       label="Widening"
       reading={widening_text(@coil.widening)}
       low={20}
@@ -45,7 +44,7 @@ view CoilControls() {
       level={@coil.widening}
       on.slide={workshop.set_coil(Coil { ..@coil, widening: value })}
     />
-    <Slider
+    <PlanSlider
       label="Tightness"
       reading={tightness_text(@coil.tightness)}
       low={0}
@@ -66,7 +65,7 @@ view LayoutControls() {
     <p class="note">
       "“How many” respaces and regrades them. The other two regrade them where they stand."
     </p>
-    <Slider
+    <PlanSlider
       label="How many"
       reading="{@count} walls"
       low={fewest_walls}
@@ -74,7 +73,7 @@ view LayoutControls() {
       level={@count}
       on.slide={workshop.lay_out(value, @inner.thickness, @outer.thickness)}
     />
-    <Slider
+    <PlanSlider
       label="Innermost thickness"
       reading="safe to {@inner.safe_depth()} m"
       low={thinnest}
@@ -82,7 +81,7 @@ view LayoutControls() {
       level={@inner.thickness}
       on.slide={workshop.grade(value, @outer.thickness)}
     />
-    <Slider
+    <PlanSlider
       label="Outermost thickness"
       reading="safe to {@outer.safe_depth()} m"
       low={thinnest}
@@ -93,90 +92,34 @@ view LayoutControls() {
   </section>
 }
 
-view WallControls() {
-  live wall = workshop.wall
-  live leeway = workshop.plan.leeway(workshop.selected)
-  live needed = workshop.sea.deepest_from(@wall.month)
-  live millimeters = @wall.millimeters(workshop.plan.coil)
+view SelectedWall() {
+  live split_point = workshop.plan.split_point(workshop.selected)
 
-  <section class="one-wall">
-    <WallHeader/>
-    <Slider
-      label="Sealed at"
-      reading={age_text(@wall.month)}
-      low={@leeway.0}
-      high={@leeway.1}
-      level={@wall.month}
-      key={@leeway}
-      on.slide={workshop.move_wall(value)}
-    />
-    <Slider
-      label="Thickness"
-      reading="{@millimeters.to_fixed(if @millimeters < 0.1 { 3 } else { 2 })} mm, safe to {@wall.safe_depth()} m"
-      low={thinnest}
-      high={thickest}
-      level={@wall.thickness}
-      on.slide={workshop.set_thickness(value)}
-    />
-    if @wall.safe_depth() < @needed {
-      <p class="note cracked">"Too thin: its food goes down to {@needed} m."</p>
-    } else {
-      <p class="note">"Enough for food that goes down to {@needed} m."</p>
-    }
-  </section>
+  <WallControls
+    plan={workshop.plan}
+    sea={workshop.sea}
+    index={workshop.selected}
+    leeway={workshop.plan.leeway(workshop.selected)}
+    has_room={@split_point is not none}
+    on.select={workshop.select(value)}
+    on.move={workshop.move_wall(value)}
+    on.thicken={workshop.set_thickness(value)}
+    on.add={if @split_point is some(month) and workshop.add_wall(month) { workshop.settle() }}
+    on.remove={workshop.remove_wall()}
+    on.settle={workshop.settle()}
+    on.cancel={workshop.cancel_touch()}
+  />
 }
 
-view WallHeader() {
-  live index = workshop.selected
-  live count = workshop.plan.walls.size
-  live split_point = workshop.plan.split_point(@index)
-
-  fn split() {
-    if @split_point is some(month) and workshop.add_wall(month) { workshop.settle() }
-  }
-
-  <header>
-    <h2>"Wall {@index + 1} of {@count}"</h2>
-    <Tool label="Previous wall" disabled={@index == 0} on.click={workshop.select(@index - 1)}>
-      <Icon name={icons.chevron_left}/>
-    </Tool>
-    <Tool label="Next wall" disabled={@index == @count - 1} on.click={workshop.select(@index + 1)}>
-      <Icon name={icons.chevron_right}/>
-    </Tool>
-    <Tool label="Add a wall behind this one" disabled={@split_point is none} on.click={split()}>
-      <Icon name={icons.plus}/>
-    </Tool>
-    <Tool
-      label="Remove this wall"
-      disabled={@count == fewest_walls}
-      on.click={workshop.remove_wall()}
-    >
-      <Icon name={icons.trash_2}/>
-    </Tool>
-  </header>
-}
-
-// A button that shows only an icon.
-pub view Tool(label: Str, children: view(), ...button) {
-  <button class="ghost icon small" aria-label={label} data-tip={label} ...>children()</button>
-}
-
-// There's no change event if a drag ends where it began, though it may have respaced every wall.
-view Slider(label: Str, reading: Str, low: Int, high: Int, level: Int, on.slide: Int) {
-  <label class="slider">
-    <span>{label}</span>
-    <span class="reading">{reading}</span>
-    <input
-      type="range"
-      aria-label={label}
-      aria-valuetext={reading}
-      min={low}
-      max={high}
-      value={level}
-      on.input={on.slide(value.clamp(low, high))}
-      on.change={workshop.settle()}
-      on.pointerup={workshop.settle()}
-      on.pointercancel={workshop.cancel_touch()}
-    />
-  </label>
+view PlanSlider(label: Str, reading: Str, low: Int, high: Int, level: Int, on.slide: Int) {
+  <Slider
+    label={label}
+    reading={reading}
+    low={low}
+    high={high}
+    level={level}
+    on.slide={on.slide(value)}
+    on.settle={workshop.settle()}
+    on.cancel={workshop.cancel_touch()}
+  />
 }

@@ -13,7 +13,7 @@ import ../rules/plan { Plan, most_walls }
 import ../rules/shell { planned_chambers }
 import ../rules/vector { Vector }
 import ../state/workshop { Target }
-import ./plan_panel { Tool }
+import ./controls { Tool }
 
 const grab_distance = 9.0
 

@@ -1,0 +1,105 @@
+// Controls that more than one scene uses.
+import icons { Icon }
+import ../rules/age { age_text }
+import ../rules/plan { Plan, Thickness, fewest_walls, thickest, thinnest }
+import ../rules/sea { Sea }
+
+// The controls for the wall at `index`. `has_room` says whether another could go behind it.
+pub view WallControls(
+  plan: Plan,
+  sea: Sea,
+  index: Int,
+  leeway: (Int, Int),
+  has_room: Bool,
+  on.select: Int,
+  on.move: Int,
+  on.thicken: Thickness,
+  on.add,
+  on.remove,
+  on.settle,
+  on.cancel,
+) {
+  live count = plan.walls.size
+  live wall = plan.walls[index]
+  live needed = sea.deepest_from(@wall.month)
+  live millimeters = @wall.millimeters(plan.coil)
+
+  <section class="one-wall">
+    <header>
+      <h2>"Wall {index + 1} of {@count}"</h2>
+      <Tool label="Previous wall" disabled={index == 0} on.click={on.select(index - 1)}>
+        <Icon name={icons.chevron_left}/>
+      </Tool>
+      <Tool label="Next wall" disabled={index == @count - 1} on.click={on.select(index + 1)}>
+        <Icon name={icons.chevron_right}/>
+      </Tool>
+      <Tool label="Add a wall behind this one" disabled={not has_room} on.click={on.add()}>
+        <Icon name={icons.plus}/>
+      </Tool>
+      <Tool label="Remove this wall" disabled={@count == fewest_walls} on.click={on.remove()}>
+        <Icon name={icons.trash_2}/>
+      </Tool>
+    </header>
+    <Slider
+      label="Sealed at"
+      reading={age_text(@wall.month)}
+      low={leeway.0}
+      high={leeway.1}
+      level={@wall.month}
+      key={leeway}
+      on.slide={on.move(value)}
+      on.settle={on.settle()}
+      on.cancel={on.cancel()}
+    />
+    <Slider
+      label="Thickness"
+      reading="{@millimeters.to_fixed(if @millimeters < 0.1 { 3 } else { 2 })} mm, safe to {@wall.safe_depth()} m"
+      low={thinnest}
+      high={thickest}
+      level={@wall.thickness}
+      on.slide={on.thicken(value)}
+      on.settle={on.settle()}
+      on.cancel={on.cancel()}
+    />
+    if @wall.safe_depth() < @needed {
+      <p class="note cracked">"Too thin: its food goes down to {@needed} m."</p>
+    } else {
+      <p class="note">"Enough for food that goes down to {@needed} m."</p>
+    }
+  </section>
+}
+
+// A button that shows only an icon.
+pub view Tool(label: Str, children: view(), ...button) {
+  <button class="ghost icon small" aria-label={label} data-tip={label} ...>children()</button>
+}
+
+// `on.settle` ends a gesture, and `on.cancel` says that the browser has claimed its touch. There's
+// no change event if a drag ends where it began, though it may have respaced every wall.
+pub view Slider(
+  label: Str,
+  reading: Str,
+  low: Int,
+  high: Int,
+  level: Int,
+  on.slide: Int,
+  on.settle,
+  on.cancel,
+) {
+  <label class="slider">
+    <span>{label}</span>
+    <span class="reading">{reading}</span>
+    <input
+      type="range"
+      aria-label={label}
+      aria-valuetext={reading}
+      min={low}
+      max={high}
+      value={level}
+      on.input={on.slide(value.clamp(low, high))}
+      on.change={on.settle()}
+      on.pointerup={on.settle()}
+      on.pointercancel={on.cancel()}
+    />
+  </label>
+}
