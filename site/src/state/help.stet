@@ -1,6 +1,5 @@
 // The search for changes that would help a life.
 import worker
-import widgets/toasts
 import ../rules/offers { Offer, offers_for }
 import ../rules/plan { Plan }
 import ../rules/sea { Sea }
@@ -30,15 +29,7 @@ pub action ask() {
 
 // Makes an offer the plan, and shows its cutaway. Returns false if it's refused.
 pub fn accept(offer: Offer) -> Bool {
-  if not workshop.is_current(playback.life.sea, playback.life.plan) {
-    toasts.show(
-      "Another tab has changed this sea's plan since this life was grown, so nothing was changed. Go to Plan to see it.",
-      kind: :warning,
-      duration: 10s,
-    )
-    return false
-  }
-
+  if not playback.allows_change() { return false }
   workshop.adopt(offer.plan)
   playback.show_new_cutaway()
   true

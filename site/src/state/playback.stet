@@ -1,8 +1,10 @@
 // The life that was last grown, and how far through it the person has got.
+import widgets/toasts
 import ../rules/age { Month, first_month, last_month, nearest_month }
 import ../rules/life { Life }
 import ../rules/report { Finding }
 import ../rules/sightings { Sightings }
+import ./paused_wall
 import ./workshop
 
 pub table Scene | label: Str {
@@ -38,6 +40,7 @@ pub live earlier: Life? = if @scene == :cutaway
 
 pub fn show(next: Scene) {
   if next == @scene { return }
+  paused_wall.leave()
   if @scene == :plan { grow() }
   enter(next)
 }
@@ -55,20 +58,34 @@ fn enter(next: Scene) {
   @time = F64(if next == :life { first_month } else { last_month })
 }
 
-fn grow() {
+// Lives out the plan as it now stands, and stays at the same age.
+pub fn grow() {
   workshop.settle()
   @life = Life(workshop.plan, workshop.sea)
   @findings = report.findings(@life)
 }
 
+// Whether a change to this life's plan may be saved as its sea's. If not, the person is told why.
+pub fn allows_change() -> Bool {
+  if workshop.is_current(@life.sea, @life.plan) { return true }
+  toasts.show(
+    "Another tab has changed this sea's plan since this life was grown, so nothing was changed. Go to Plan to see it.",
+    kind: :warning,
+    duration: 10s,
+  )
+  false
+}
+
 // Stops at one month of the life.
 pub fn visit(month: Int) {
+  paused_wall.leave()
   show(:life)
   @is_playing = false
   @time = F64(month.clamp(first_month, last_month))
 }
 
 pub fn toggle_play() {
+  paused_wall.leave()
   if @month == last_month { @time = F64(first_month) }
   @is_playing = not @is_playing
 }

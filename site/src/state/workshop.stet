@@ -68,6 +68,13 @@ pub fn adopt(other: Plan) {
   settle(is_adopted: true)
 }
 
+// Takes a change that was made to one wall in another scene, as if it had been made here.
+pub fn revise(revised: Plan, index: Int) {
+  @plan = revised
+  select(index)
+  settle()
+}
+
 // Whether this is still the plan that's saved for its sea, which another tab may have changed.
 pub fn is_current(home: Sea, expected: Plan) -> Bool {
   // A tab that's been asleep may not have heard yet.

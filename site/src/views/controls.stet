@@ -4,13 +4,16 @@ import ../rules/age { age_text }
 import ../rules/plan { Plan, Thickness, fewest_walls, thickest, thinnest }
 import ../rules/sea { Sea }
 
-// The controls for the wall at `index`. `has_room` says whether another could go behind it.
+// The controls for the wall at `index`. `has_room` says whether another could go behind it. A wall
+// that `is_sealed` can still be stepped past, which it can't if the whole thing `is_disabled`.
 pub view WallControls(
   plan: Plan,
   sea: Sea,
   index: Int,
   leeway: (Int, Int),
   has_room: Bool,
+  is_sealed: Bool = false,
+  is_disabled: Bool = false,
   on.select: Int,
   on.move: Int,
   on.thicken: Thickness,
@@ -23,20 +26,37 @@ pub view WallControls(
   live wall = plan.walls[index]
   live needed = sea.deepest_from(@wall.month)
   live millimeters = @wall.millimeters(plan.coil)
+  live is_fixed = is_sealed or is_disabled
 
   <section class="one-wall">
     <header>
       <h2>"Wall {index + 1} of {@count}"</h2>
-      <Tool label="Previous wall" disabled={index == 0} on.click={on.select(index - 1)}>
+      <Tool
+        label="Previous wall"
+        disabled={is_disabled or index == 0}
+        on.click={on.select(index - 1)}
+      >
         <Icon name={icons.chevron_left}/>
       </Tool>
-      <Tool label="Next wall" disabled={index == @count - 1} on.click={on.select(index + 1)}>
+      <Tool
+        label="Next wall"
+        disabled={is_disabled or index == @count - 1}
+        on.click={on.select(index + 1)}
+      >
         <Icon name={icons.chevron_right}/>
       </Tool>
-      <Tool label="Add a wall behind this one" disabled={not has_room} on.click={on.add()}>
+      <Tool
+        label="Add a wall behind this one"
+        disabled={@is_fixed or not has_room}
+        on.click={on.add()}
+      >
         <Icon name={icons.plus}/>
       </Tool>
-      <Tool label="Remove this wall" disabled={@count == fewest_walls} on.click={on.remove()}>
+      <Tool
+        label="Remove this wall"
+        disabled={@is_fixed or @count == fewest_walls}
+        on.click={on.remove()}
+      >
         <Icon name={icons.trash_2}/>
       </Tool>
     </header>
@@ -46,6 +66,7 @@ pub view WallControls(
       low={leeway.0}
       high={leeway.1}
       level={@wall.month}
+      is_disabled={@is_fixed}
       key={leeway}
       on.slide={on.move(value)}
       on.settle={on.settle()}
@@ -57,6 +78,7 @@ pub view WallControls(
       low={thinnest}
       high={thickest}
       level={@wall.thickness}
+      is_disabled={@is_fixed}
       on.slide={on.thicken(value)}
       on.settle={on.settle()}
       on.cancel={on.cancel()}
@@ -82,6 +104,7 @@ pub view Slider(
   low: Int,
   high: Int,
   level: Int,
+  is_disabled: Bool = false,
   on.slide: Int,
   on.settle,
   on.cancel,
@@ -96,6 +119,7 @@ pub view Slider(
       min={low}
       max={high}
       value={level}
+      disabled={is_disabled}
       on.input={on.slide(value.clamp(low, high))}
       on.change={on.settle()}
       on.pointerup={on.settle()}

@@ -6,8 +6,11 @@ import ../draw/paint
 import ../rules/age { age_text, first_month, last_month }
 import ../rules/life { Snapshot, least_lift }
 import ../rules/report { Trouble }
+import ../rules/revision
 import ../rules/sea { arm_reach }
+import ../state/paused_wall
 import ../state/playback { Speed }
+import ./controls { WallControls }
 
 table alarm(trouble: Trouble) -> Str {
   :sank    => "Sinking"
@@ -72,7 +75,41 @@ pub view LifePanel() {
       </div>
     </div>
   </section>
+  <PausedWall/>
   <Gauges now={playback.now}/>
+}
+
+view PausedWall() {
+  (plan, index, age) = (paused_wall.plan, paused_wall.selected, playback.month)
+  is_sealed = revision.is_sealed(plan, index, age)
+
+  <div class="paused-wall">
+    <WallControls
+      plan={plan}
+      sea={playback.life.sea}
+      index={index}
+      leeway={revision.leeway(plan, index, age)}
+      has_room={revision.split_point(plan, index, age) is not none}
+      is_sealed={is_sealed}
+      is_disabled={playback.is_playing}
+      on.select={paused_wall.select(value)}
+      on.move={paused_wall.slide(:move(value))}
+      on.thicken={paused_wall.slide(:thicken(value))}
+      on.add={paused_wall.press(:add)}
+      on.remove={paused_wall.press(:remove)}
+      on.settle={paused_wall.settle()}
+      on.cancel={paused_wall.cancel_touch()}
+    />
+    <p class="note">
+      if playback.is_playing {
+        "Pause to change a wall."
+      } else if is_sealed {
+        "It's sealed. To change it, go back in time or to Plan."
+      } else {
+        "A wall can only go in a month that's still to come."
+      }
+    </p>
+  </div>
 }
 
 view Gauges(now: Snapshot) {

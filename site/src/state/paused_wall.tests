@@ -1,0 +1,196 @@
+import test_tabs { BrowserTab, css, open_tab, wait }
+import ../helpers { ask, open_cutaway, shown_walls }
+import ../rules/examples { first_draft }
+import ../rules/plan { Wall }
+
+with test_tabs
+
+const changers: List<Text> = [
+  "Add a wall behind this one",
+  "Remove this wall",
+  "Sealed at",
+  "Thickness",
+]
+
+const steppers: List<Text> = ["Previous wall", "Next wall"]
+
+fn pause_at(month: Int, sea: Str = "Reef slope") -> BrowserTab {
+  tab = open_tab("/")
+  tab.set_frame_rate(1)
+  tab.click(sea)
+  tab.click("Hatch it")
+  tab.type("Age", "{month}")
+  tab
+}
+
+// The wall's number, its age and its safe depth.
+fn shown_wall(tab: BrowserTab) -> Text {
+  [title, age, thickness] = tab.texts(css(".one-wall :is(h2, .reading)")) else panic("no wall")
+  "{title}, {age},{thickness.cut(',').1 else ""}"
+}
+
+fn gauges(tab: BrowserTab) -> List<Text> { tab.texts(css(".figure")) }
+
+fn is_paused_at(tab: BrowserTab, age: Str) -> Bool {
+  tab.is_visible("Play") and tab.texts(css(".age")) == [age]
+}
+
+// The months sunk, chambers cracked and months tipped that the cutaway's report gives.
+fn figures(tab: BrowserTab) -> List<Int> {
+  tab.click("Cutaway")
+  ["sank", "cracked", "tipped"].map(trouble => {
+    summary = tab.texts(css(".finding.{trouble} h3")).first() else return 0
+    summary.words().list().filter_map(word => word.to_int())[0]
+  })
+}
+
+// Presses on a slider's thumb and moves it through some levels, and leaves the button held.
+fn pull_thumb(tab: BrowserTab, label: Str, levels: [Int]) {
+  [low, high, start] = [
+    tab.attribute(label, "min"),
+    tab.attribute(label, "max"),
+    some(tab.value(label)),
+  ].filter_map(text => text?.to_int()) else panic("{label} isn't a slider")
+  step = (tab.bounding_box(label).width - 16.0) / F64(high - low)
+  tab.point_at(label, 8.0 + step * F64(start - low), 11.0)
+  tab.pointer_down()
+  for level in levels {
+    tab.point_at(label, 8.0 + step * F64(level - low), 11.0)
+    expect tab.value(label) == "{level}"
+  }
+}
+
+test "a wall that's thickened before it's sealed holds, and Play goes on from the same age" {
+  set_time_limit(120s)
+  tab = pause_at(36)
+  expect shown_wall(tab) == "Wall 7 of 16, 3 yr 3 mo, safe to 350 m"
+  expect tab.is_visible("Too thin: its food goes down to 520 m.")
+  before = gauges(tab)
+  tab.type("Thickness", "22")
+  expect tab.is_visible("Enough for food that goes down to 520 m.")
+  expect is_paused_at(tab, "3 yr") and gauges(tab) == before
+  expect before[1] == "220 m" and before[3] == "6 sealed, 0 cracked"
+  tab.click("Play")
+  wait(3s)
+  expect tab.value("Age").to_int() is some(37..=42)
+  tab.type("Age", "80")
+  expect gauges(tab)[3] == "10 sealed, 0 cracked"
+  expect figures(tab) == [2, 0, 55]
+}
+
+test "a wall that's dragged sooner is sealed sooner, and the whole drag is one step for Undo" {
+  set_time_limit(120s)
+  tab = pause_at(74)
+  expect shown_wall(tab) == "Wall 11 of 16, 7 yr 1 mo, safe to 550 m"
+  pull_thumb(tab, "Sealed at", [84, 83])
+  tab.pointer_up()
+  expect is_paused_at(tab, "6 yr 2 mo")
+  for (month, chambers) in [(82, "10 sealed, 1 cracked"), (83, "11 sealed, 1 cracked")] {
+    tab.type("Age", "{month}")
+    expect gauges(tab)[3] == chambers
+  }
+
+  expect figures(tab) == [3, 1, 44]
+  expect tab.is_visible("Sank at 7 yr 11 mo") and not tab.is_visible("Sank at 7 yr")
+  tab.click("Plan")
+  expect shown_wall(tab) == "Wall 11 of 16, 6 yr 11 mo, safe to 550 m"
+  tab.click("Undo")
+  expect tab.value("Sealed at") == "85" and tab.is_disabled("Undo")
+}
+
+test "a life with an added wall is set beside the last, and has offers of its own" {
+  set_time_limit(120s)
+  tab = open_cutaway("Reef slope")
+  old_offers = ask(tab)
+  tab.click("Sank at 7 yr")
+  tab.type("Age", "74")
+  tab.click("Add a wall behind this one")
+  expect shown_wall(tab) == "Wall 11 of 17, 6 yr 7 mo, safe to 550 m"
+  expect is_paused_at(tab, "6 yr 2 mo") and gauges(tab)[3] == "10 sealed, 0 cracked"
+  tab.click("Skip to the cutaway")
+  expect tab.texts(css(".comparison dd")) == ["3 → 2", "1 → 1", "48 → 41", "52 → 44"]
+  expect old_offers.size == 3 and tab.count(css(".offer")) == 0
+  tab.click("Try it: {ask(tab)[0]}")
+  expect tab.texts(css(".comparison dd"))[3].starts_with("44 → ")
+}
+
+test "a wall can be removed before it's sealed" {
+  set_time_limit(120s)
+  tab = pause_at(120)
+  expect shown_wall(tab) == "Wall 15 of 16, 10 yr 11 mo, safe to 550 m"
+  tab.click("Remove this wall")
+  expect shown_wall(tab) == "Wall 15 of 15, 11 yr 10 mo, safe to 550 m"
+  expect is_paused_at(tab, "10 yr") and gauges(tab)[3] == "14 sealed, 1 cracked"
+  expect figures(tab) == [15, 15, 48]
+}
+
+test "a change is saved to its own sea's plan, and touches only the chosen wall" {
+  set_time_limit(120s)
+  tab = pause_at(42, sea: "Ancient sea")
+  expect tab.is_visible("Wall 11 of 24")
+  tab.click("Next wall")
+  tab.type("Thickness", "20")
+  tab.reload()
+  var walls = copy first_draft(:ancient).walls
+  walls[11] = Wall { month: 52, thickness: 20 }
+  expect shown_walls(tab) == walls and walls.count(wall => wall.safe_depth() == 800) == 23
+  tab.click("Hatch it")
+  expect figures(tab) == [6, 1, 79]
+}
+
+test "the controls are disabled while it plays, and pausing and looking change nothing" {
+  set_time_limit(120s)
+  tab = pause_at(36)
+  for _ in 0..2 { tab.click("Next wall") }
+  expect tab.is_visible("Wall 9 of 16") and (changers + steppers).all(it => tab.is_enabled(it))
+  tab.click("Play")
+  expect (changers + steppers).all(it => tab.is_disabled(it))
+  expect tab.is_visible("Pause to change a wall.")
+  tab.click("Pause")
+  expect tab.is_visible("Wall 7 of 16") and (changers + steppers).all(it => tab.is_enabled(it))
+  tab.click("Next wall")
+  tab.type("Age", "100")
+  expect tab.is_visible("Wall 13 of 16")
+  expect figures(tab) == [3, 1, 48]
+  tab.click("Plan")
+  expect tab.is_disabled("Undo") and tab.is_visible("Wall 15 of 16")
+  expect tab.stored(:local, "notebook") is none
+}
+
+test "a sealed wall can be looked at, but only changed from an age before it was sealed" {
+  set_time_limit(120s)
+  sealed_note = "It's sealed. To change it, go back in time or to Plan."
+  tab = pause_at(39)
+  tab.click("Previous wall")
+  expect shown_wall(tab) == "Wall 7 of 16, 3 yr 3 mo, safe to 350 m" and tab.is_visible(sealed_note)
+  expect changers.all(it => tab.is_disabled(it)) and steppers.all(it => tab.is_enabled(it))
+  tab.type("Age", "144")
+  expect tab.is_visible("Wall 16 of 16") and changers.all(it => tab.is_disabled(it))
+  tab.type("Age", "38")
+  expect tab.is_visible("Wall 7 of 16") and not tab.is_visible(sealed_note)
+  expect changers.filter(it => tab.is_disabled(it)) == ["Add a wall behind this one"]
+}
+
+test "no wall is moved or added into a month that's been lived" {
+  set_time_limit(120s)
+  tab = pause_at(82)
+  before = gauges(tab)
+  tab.press_in("Sealed at", "home")
+  expect tab.value("Sealed at") == "83" and gauges(tab) == before
+  tab.press_in("Sealed at", "end")
+  tab.type("Sealed at", "85")
+  tab.click("Add a wall behind this one")
+  expect shown_wall(tab) == "Wall 11 of 17, 6 yr 11 mo, safe to 550 m" and gauges(tab) == before
+}
+
+test "once the last wall is removed, the controls show the one before it" {
+  set_time_limit(120s)
+  tab = pause_at(120)
+  tab.click("Next wall")
+  tab.click("Remove this wall")
+  expect tab.is_visible("Wall 15 of 15") and tab.is_enabled("Remove this wall")
+  tab.click("Remove this wall")
+  expect tab.is_visible("Wall 14 of 14") and tab.is_disabled("Remove this wall")
+  for target in ["Plan", "Undo"] { tab.click(target) }
+  expect tab.value("How many") == "15"
+}
