@@ -5,6 +5,8 @@ import ./rules/coil { Coil }
 import ./rules/plan { Wall }
 import ./rules/vector { Vector }
 
+pub const refusal = "Another tab has changed this sea's plan since this life was grown, so nothing was changed. Go to Plan to see it."
+
 // A pixel of a canvas, written as it would be in CSS.
 pub fn color(tab: BrowserTab, canvas: Str, place: Vector) -> Text {
   pixel = tab.color_at(css(canvas), place.x, place.y)

@@ -1,10 +1,8 @@
 import test_tabs { css, open_tab }
-import ../helpers { ask, open_cutaway, shown_walls, take_offer }
+import ../helpers { ask, open_cutaway, refusal, shown_walls, take_offer }
 import ../rules/examples { first_draft }
 
 with test_tabs
-
-const refusal = "Another tab has changed this sea's plan since this life was grown, so nothing was changed. Go to Plan to see it."
 
 test "each offer that's taken shows its cutaway, and is one step for Undo" {
   set_time_limit(120s)

@@ -1,5 +1,5 @@
 import test_tabs { BrowserTab, css, open_tab, wait }
-import ../helpers { ask, open_cutaway, shown_walls }
+import ../helpers { ask, open_cutaway, refusal, shown_walls }
 import ../rules/examples { first_draft }
 import ../rules/plan { Wall }
 
@@ -193,4 +193,116 @@ test "once the last wall is removed, the controls show the one before it" {
   expect tab.is_visible("Wall 14 of 14") and tab.is_disabled("Remove this wall")
   for target in ["Plan", "Undo"] { tab.click(target) }
   expect tab.value("How many") == "15"
+}
+
+fn set_in_other_tab(slider: Str, level: Int) {
+  other = open_tab("/")
+  other.set_frame_rate(1)
+  other.type(slider, "{level}")
+  other.close()
+}
+
+test "every kind of change is refused after another tab's, and the sliders go back" {
+  set_time_limit(120s)
+  tab = pause_at(36)
+  set_in_other_tab("Widening", 41)
+  saved = tab.stored(:local, "notebook")
+  for control in changers {
+    tab.press_in(control, if control.contains("wall") { "enter" } else { "right" })
+    expect shown_wall(tab) == "Wall 7 of 16, 3 yr 3 mo, safe to 350 m"
+    expect tab.value("Sealed at") == "39" and tab.value("Thickness") == "14"
+    expect tab.is_visible(refusal)
+    tab.click("Dismiss")
+  }
+
+  expect figures(tab) == [3, 1, 48] and tab.stored(:local, "notebook") == saved
+  tab.reload()
+  expect tab.value("Widening") == "41" and shown_walls(tab)[6].safe_depth() == 350
+}
+
+test "the page says why only once, however often a change is refused" {
+  set_time_limit(120s)
+  tab = pause_at(36)
+  set_in_other_tab("Widening", 41)
+  for _ in 0..3 { tab.press_in("Thickness", "right") }
+  expect tab.screen().split_text(refusal).list().size == 2
+  tab.click("Go to Plan")
+  expect tab.value("Widening") == "41" and not tab.is_visible(refusal)
+}
+
+test "a drag is refused if another tab changes the plan before it's let go, heard or not" {
+  set_time_limit(120s)
+  tab = pause_at(36)
+  tab.type("Sealed at", "40")
+  saved = tab.stored(:local, "notebook") else panic("nothing is saved")
+  theirs = saved.replace(`"widening":28`, `"widening":41`)
+  pull_thumb(tab, "Thickness", [18, 22])
+  tab.store(:local, "notebook", theirs, is_heard: each(true, false))
+  tab.pointer_up()
+  expect tab.is_visible(refusal) and tab.value("Thickness") == "14"
+  expect tab.stored(:local, "notebook") == theirs
+}
+
+test "the controls show the life's own walls, whatever another tab has done to the plan" {
+  set_time_limit(120s)
+  tab = pause_at(120)
+  set_in_other_tab("How many", 2)
+  tab.click("Next wall")
+  expect shown_wall(tab) == "Wall 16 of 16, 11 yr 10 mo, safe to 550 m"
+  expect not tab.is_visible(refusal)
+}
+
+test "another tab's work in another sea neither stops a change nor is lost to it" {
+  set_time_limit(120s)
+  tab = pause_at(36)
+  other = open_cutaway("Ancient sea", sliders: [("Widening", 41)])
+  other.close()
+  tab.type("Thickness", "22")
+  expect figures(tab) == [2, 0, 55]
+  tab.reload()
+  expect tab.value("Widening") == "41"
+  tab.click("Reef slope")
+  expect figures(tab) == [2, 0, 55]
+}
+
+test "a drag that Play, another age or another scene cuts short is made to its own wall" {
+  set_time_limit(120s)
+  tab = pause_at(36)
+  pull_thumb(tab, "Thickness", [18, 22])
+  (target, key) = each(("Play", "enter"), ("Age", "end"), ("Skip to the cutaway", "enter"))
+  tab.press_in(target, key)
+  tab.pointer_up()
+  expect figures(tab) == [2, 0, 55]
+  for button in ["Plan", "Undo"] { tab.click(button) }
+  expect shown_wall(tab) == "Wall 7 of 16, 3 yr 3 mo, safe to 350 m" and tab.is_disabled("Undo")
+}
+
+test "a drag that ends where it began, or a touch that the browser claims, changes nothing" {
+  set_time_limit(120s)
+  tab = pause_at(36)
+  pull_thumb(tab, "Thickness", [30, 14])
+  tab.pointer_up()
+  tab.finger_down("Thickness", 200.0, 11.0)
+  tab.finger_move("Thickness", 250.0, 11.0)
+  expect tab.value("Thickness") != "14"
+  tab.cancel_touch()
+  expect tab.value("Thickness") == "14"
+  expect figures(tab) == [3, 1, 48] and tab.stored(:local, "notebook") is none
+}
+
+test "after several changes, the life is the one that hatching gives, and each is a step for Undo" {
+  set_time_limit(120s)
+  tab = pause_at(36)
+  tab.set_storage_full(each(false, true))
+  tab.type("Thickness", "22")
+  tab.type("Age", "74")
+  tab.click("Add a wall behind this one")
+  tab.type("Sealed at", "76")
+  for button in ["Next wall", "Next wall", "Remove this wall", "Cutaway"] { tab.click(button) }
+  finished = tab.screen()
+  for scene in ["Plan", "Hatch it", "Cutaway"] { tab.click(scene) }
+  expect tab.screen() == finished and not tab.is_visible(refusal)
+  tab.click("Plan")
+  for _ in 0..3 { tab.click("Undo") }
+  expect figures(tab) == [2, 0, 55]
 }

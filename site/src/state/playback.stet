@@ -68,12 +68,17 @@ pub fn grow() {
 // Whether a change to this life's plan may be saved as its sea's. If not, the person is told why.
 pub fn allows_change() -> Bool {
   if workshop.is_current(@life.sea, @life.plan) { return true }
-  toasts.show(
-    "Another tab has changed this sea's plan since this life was grown, so nothing was changed. Go to Plan to see it.",
-    kind: :warning,
-    duration: 10s,
-  )
+  tell_of_other_tab()
   false
+}
+
+// A key that's held on a slider is refused many times a second, so each notice replaces the last.
+action tell_of_other_tab() {
+  restart if running
+
+  text =
+    "Another tab has changed this sea's plan since this life was grown, so nothing was changed. Go to Plan to see it."
+  if await toasts.show_with_button(text, "Go to Plan", kind: :warning) { show(:plan) }
 }
 
 // Stops at one month of the life.
