@@ -103,6 +103,8 @@ h1, h2, h3, p { margin: 0 }
 .one-wall { margin: 0 -0.4rem; padding: 0.4rem 0.6rem 0.6rem; border-radius: 0.6rem; background: #10303f }
 .one-wall header { display: flex; align-items: center }
 .one-wall h2 { flex: 1; color: var(--highlight) }
+.one-wall .slider:has(:disabled) { color: var(--muted-foreground) }
+.paused-wall { display: grid; gap: 0.3rem; margin-bottom: -0.4rem }
 
 .segmented { background: var(--muted) }
 .panel footer { position: sticky; bottom: 0; display: grid; margin-top: auto; padding: 0.5rem 0 1rem; background: var(--card) }
@@ -111,8 +113,10 @@ h1, h2, h3, p { margin: 0 }
 /* The gauges */
 .transport { display: flex; justify-content: space-between; gap: 0.5rem }
 .transport > button { width: 6rem }
-.gauges { display: block; margin: 0 }
-.gauges div { display: grid; grid-template-columns: auto 1fr; align-items: baseline; gap: 0.2rem; padding: 0.8rem 0; border-top: 1px solid var(--border) }
+
+/* In a short window only these scroll, so that the age, Play and the wall's controls stay in sight. */
+.gauges { display: block; margin: 0 0 -0.85rem; overflow-y: auto }
+.gauges div { display: grid; grid-template-columns: auto 1fr; align-items: baseline; gap: 0 0.2rem; padding: clamp(0.2rem, 12.5dvh - 5.7rem, 0.8rem) 0; border-top: 1px solid var(--border) }
 .gauges dd { margin: 0 }
 .figure { text-align: right; font: 1.35rem var(--font-heading); color: var(--tone, inherit) }
 .detail { grid-column: 1 / -1; min-height: 2lh; font-size: 0.82rem; color: var(--muted-foreground) }
@@ -156,6 +160,8 @@ h1, h2, h3, p { margin: 0 }
   .masthead p { flex-basis: 100% }
   .bench { grid-template: "stage" var(--stage-height) "chart" auto "panel" auto / minmax(0, 1fr); height: auto }
   .panel { padding-bottom: 1rem; overflow: visible }
+  .gauges { margin: 0 }
+  .gauges div { padding-block: 0.8rem }
   .panel footer { position: fixed; inset: auto 0 0; z-index: 2; padding: 0.5rem }
 }
 

@@ -102,3 +102,25 @@ test "a new wall holds if its own chamber's gas keeps it shallow enough" {
   expect figures_at(tab, 4)[..2] == ["100% of its weight", "131 m"]
   expect tab.texts(css(".figure"))[3] == "4 sealed, 0 cracked"
 }
+
+test "on a laptop, the age, Play and the wall's controls are all in sight at once" {
+  set_time_limit(120s)
+  (width, height) = each((1024, 600), (1366, 650), (1440, 790))
+  tab = open_tab("/")
+  tab.set_frame_rate(1)
+  tab.resize(width, height)
+
+  // The panel is left scrolled to the foot of the report.
+  tab.click("Cutaway")
+  tab.scroll_by(css(".panel"), 0.0, 1000.0)
+  tab.click("Sank at 7 yr")
+  tab.scroll_by(css(".gauges"), 0.0, 1000.0)
+  (top, foot) = (tab.bounding_box(css(".panel")).y, tab.bounding_box(css("footer")).y)
+  for target in [css(".age"), css("#age"), css(".transport"), css(".paused-wall")] {
+    box = tab.bounding_box(target)
+    expect top <= box.y and box.y + box.height <= min(foot, F64(height))
+  }
+
+  last_gauge = tab.bounding_box(css(".gauges > :last-child"))
+  expect last_gauge.y + last_gauge.height <= foot + 1.0
+}
