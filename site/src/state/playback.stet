@@ -76,8 +76,7 @@ pub fn allows_change() -> Bool {
 action tell_of_other_tab() {
   restart if running
 
-  text =
-    "Another tab has changed this sea's plan since this life was grown, so nothing was changed. Go to Plan to see it."
+  text = "Another tab has changed this sea's plan since this life was grown, so nothing was changed. Go to Plan to see it."
   if await toasts.show_with_button(text, "Go to Plan", kind: :warning) { show(:plan) }
 }
 
