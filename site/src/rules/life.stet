@@ -1,7 +1,7 @@
 // Plays a plan out, a month at a time, from the egg to full size.
 import ./age { Month, first_month, last_month }
 import ./balance { Balance, rooms_and_gas_decide_the_balance, weigh }
-import ./plan { Plan }
+import ./plan { Plan, Wall }
 import ./sea { Sea, arm_reach, floor_drop }
 import ./shell { Crack, Shell, keeps_rooms }
 
@@ -59,6 +59,18 @@ pub type Life {
   claim every now in @months { has_no_false_lift(now.shell) }
   claim every now in @months { follows_food(now, @sea) }
   claim every now in @months { has_own_balance(now) }
+  // A month depends on the one before and on its own wall, and so never on a wall that's to come.
+  claim identical(
+    @months[0],
+    live_month(Shell(@plan.coil), first_month, wall_due(@plan, first_month), @sea),
+  )
+  claim every index in 1..@months.size {
+    follows_on(@months[index - 1], @months[index], @plan, @sea)
+  }
+
+pub spec fn follows_on(before: Snapshot, now: Snapshot, plan: Plan, sea: Sea) -> Bool {
+  identical(now, live_month(before.shell, now.month, wall_due(plan, now.month), sea))
+}
 
 // A plan never has two walls in the same month.
 spec fn walls_due(plan: Plan, month: Int) -> Int {
@@ -141,9 +153,17 @@ fn grow(before: Shell, month: Month, plan: Plan, sea: Sea) -> Snapshot {
   claim result.shell.chambers.size == before.chambers.size + walls_due(plan, month)
   claim follows_food(result, sea) and has_own_balance(result)
   claim has_no_false_lift(result.shell)
+  claim identical(result, live_month(before, month, wall_due(plan, month), sea))
 
+  live_month(before, month, wall_due(plan, month), sea)
+}
+
+pub fn wall_due(plan: Plan, month: Month) -> Wall? {
+  plan.walls.first_where(wall => wall.month == month)
+}
+
+fn live_month(before: Shell, month: Month, due: Wall?, sea: Sea) -> Snapshot {
   var shell = before
-  due = plan.walls.first_where(wall => wall.month == month)
   if due is some(wall) { shell.seal(wall) }
   shell.pump(weigh(shell, F64(month)).amount)
 

@@ -1,7 +1,8 @@
 // Life's claims go from each month to the next. These say what follows for a whole life.
 import ./age { Month, first_month }
 import ./balance { Balance }
-import ./life { Life, has_cracked }
+import ./life { Life, has_cracked, wall_due }
+import ./revision { share_past }
 import ./shell { keeps_rooms }
 
 pub proof fn a_chamber_keeps_its_shape(life: Life, earlier: Month, later: Month) {
@@ -44,6 +45,17 @@ pub proof fn cracking_means_a_new_crack(life: Life, month: Month) {
   prove every index, chamber in before.shell.chambers { chamber.crack?.month != month } by {
     if chamber.crack is not none { a_crack_tells_the_truth(life, month - 1, index) }
   }
+}
+
+// A life that's grown again after an edit is the same animal, in every month that it had lived.
+pub proof fn the_past_stays(life: Life, revised: Life, age: Month, month: Month) {
+  require life.sea == revised.sea and share_past(life.plan, revised.plan, age) and month <= age
+  claim identical(revised.at(month), life.at(month))
+  decreases month - first_month
+
+  prove wall_due(life.plan, month) == wall_due(revised.plan, month)
+
+  if month > first_month { the_past_stays(life, revised, age, month - 1) }
 }
 
 // At any one age, nothing else about a plan or a sea has a say in the tilt.
