@@ -81,6 +81,25 @@ pub fn shown_walls(tab: BrowserTab) -> List<Wall> {
   }
 }
 
+// The wall's number, its age and its safe depth.
+pub fn shown_wall(tab: BrowserTab) -> Text {
+  [title, age, thickness] = tab.texts(css(".one-wall :is(h2, .reading)")) else panic("no wall")
+  "{title}, {age},{thickness.cut(',').1 else ""}"
+}
+
+pub fn is_paused_at(tab: BrowserTab, age: Str) -> Bool {
+  tab.is_visible("Play") and tab.texts(css(".age")) == [age]
+}
+
+// The months sunk, chambers cracked and months tipped that the cutaway's report gives.
+pub fn figures(tab: BrowserTab) -> List<Int> {
+  tab.click("Cutaway")
+  ["sank", "cracked", "tipped"].map(trouble => {
+    summary = tab.texts(css(".finding.{trouble} h3")).first() else return 0
+    summary.words().list().filter_map(word => word.to_int())[0]
+  })
+}
+
 // Opens the cutaway of a sea's first draft, once some sliders have been set.
 pub fn open_cutaway(sea: Str, sliders: [(Str, Int)] = []) -> BrowserTab {
   tab = open_tab("/")

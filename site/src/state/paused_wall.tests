@@ -1,5 +1,5 @@
 import test_tabs { BrowserTab, css, open_tab, wait }
-import ../helpers { ask, open_cutaway, refusal, shown_walls }
+import ../helpers { ask, figures, is_paused_at, open_cutaway, refusal, shown_wall, shown_walls }
 import ../rules/examples { first_draft }
 import ../rules/plan { Wall }
 
@@ -23,26 +23,7 @@ fn pause_at(month: Int, sea: Str = "Reef slope") -> BrowserTab {
   tab
 }
 
-// The wall's number, its age and its safe depth.
-fn shown_wall(tab: BrowserTab) -> Text {
-  [title, age, thickness] = tab.texts(css(".one-wall :is(h2, .reading)")) else panic("no wall")
-  "{title}, {age},{thickness.cut(',').1 else ""}"
-}
-
 fn gauges(tab: BrowserTab) -> List<Text> { tab.texts(css(".figure")) }
-
-fn is_paused_at(tab: BrowserTab, age: Str) -> Bool {
-  tab.is_visible("Play") and tab.texts(css(".age")) == [age]
-}
-
-// The months sunk, chambers cracked and months tipped that the cutaway's report gives.
-fn figures(tab: BrowserTab) -> List<Int> {
-  tab.click("Cutaway")
-  ["sank", "cracked", "tipped"].map(trouble => {
-    summary = tab.texts(css(".finding.{trouble} h3")).first() else return 0
-    summary.words().list().filter_map(word => word.to_int())[0]
-  })
-}
 
 // Presses on a slider's thumb and moves it through some levels, and leaves the button held.
 fn pull_thumb(tab: BrowserTab, label: Str, levels: [Int]) {
