@@ -1,5 +1,6 @@
-import test_tabs { BrowserTab, css, open_tab }
-import ../helpers { figures, is_paused_at, shown_wall }
+import test_tabs { BrowserTab, css, open_tab, wait }
+import ../helpers { ask, figures, is_paused_at, shown_wall }
+import ../rules/vector { Vector }
 
 with test_tabs
 
@@ -39,4 +40,117 @@ test "a double click on an age thins no wall" {
   tab.reload()
   for _ in 0..6 { tab.click("Previous wall") }
   expect shown_wall(tab) == "Wall 23 of 30, 8 yr 4 mo, safe to 475 m"
+}
+
+type Hand = mouse | finger
+
+// Clicks or taps once or twice, at a share of the way across and down a target. The second press
+// slips a little if it's a finger's.
+fn press(tab: BrowserTab, hand: Hand, target: Str, share: Vector, is_double: Bool) {
+  box = tab.bounding_box(target)
+  (x, y) = (box.width * share.x, box.height * share.y)
+  if hand == :mouse {
+    tab.point_at(target, x, y)
+    if is_double { return tab.double_click(target) }
+    tab.pointer_down()
+    tab.pointer_up()
+  } else {
+    tab.finger_down(target, x, y)
+    held = tab.bounding_box(target)
+    tab.finger_up()
+    if is_double {
+      wait(150ms)
+      page = tab.bounding_box(css("body"))
+      tab.finger_down(css("body"), held.x + x + 5.0 - page.x, held.y + y - page.y)
+      tab.finger_up()
+    }
+  }
+}
+
+// Takes the same steps in two browsers, and then presses a target once in one and twice in the
+// other.
+fn expect_as_one(tabs: [BrowserTab], hand: Hand, target: Str, steps: fn(BrowserTab)) {
+  outcomes = [false, true].map(is_double => {
+    tab = tabs[if is_double { 1 } else { 0 }]
+    steps(tab)
+    wait(1s)
+    press(tab, hand, target, Vector { x: 0.4, y: 0.5 }, is_double)
+    (tab.screen(), tab.stored(:local, "notebook"))
+  })
+
+  expect outcomes[1] == outcomes[0]
+}
+
+fn open_pair(width: Int, height: Int) -> List<BrowserTab> {
+  ["once", "twice"].map(browser => {
+    tab = open_tab("/", browser: browser)
+    tab.set_frame_rate(1)
+    tab.resize(width, height)
+    tab
+  })
+}
+
+test "a double click or tap on an age does what one does, wherever the report is scrolled to" {
+  set_time_limit(120s)
+  (hand, width, height) = each((Hand.mouse, 1366, 650), (Hand.finger, 390, 760))
+  tabs = open_pair(width, height)
+  for (age, scroll) in [("3 mo", 40.0), ("7 yr", 100.0), ("7 yr", 140.0), ("7 yr 11 mo", 220.0)] {
+    expect_as_one(tabs, hand, "Sank at {age}", tab => {
+      tab.click("Cutaway")
+      tab.scroll_by(css(".panel"), 0.0, -2000.0)
+      tab.scroll_by(css(".panel"), 0.0, scroll)
+    })
+  }
+}
+
+test "a double click or tap on anything else that changes the scene does what one does" {
+  set_time_limit(120s)
+  hand = each(Hand.mouse, Hand.finger)
+  (scene, target) = each(
+    ("Life", "Skip to the cutaway"),
+    ("Plan", "Cutaway"),
+    ("Cutaway", css("#chart")),
+    ("Cutaway", css(".offer:first-of-type button")),
+  )
+  expect_as_one(open_pair(390, 760), hand, target, tab => {
+    tab.click(scene)
+    if scene == "Cutaway" { _ = ask(tab) }
+    tab.hover(target)
+  })
+}
+
+test "a double click or tap on a notice's button does nothing to what was under the notice" {
+  set_time_limit(120s)
+  hand = each(Hand.mouse, Hand.finger)
+  tabs = open_pair(390, 760)
+  for button in ["Go to Plan", "Dismiss"] {
+    expect_as_one(tabs, hand, button, tab => {
+      tab.click("Start over")
+      tab.type("Widening", "29")
+      tab.click("Hatch it")
+      tab.type("Age", "36")
+      saved = tab.stored(:local, "notebook") else panic("nothing is saved")
+      tab.store(:local, "notebook", saved.replace(`"widening":29`, `"widening":41`))
+      tab.type("Thickness", "22")
+      tab.scroll_by(css("#stage"), 0.0, -2000.0)
+    })
+  }
+}
+
+test "quick taps of a button that stays put each count, and so does a later press on a new control" {
+  set_time_limit(120s)
+  hand = each(Hand.mouse, Hand.finger)
+  tab = open_window(1366, 650)
+  tab.click("Cutaway")
+  tab.scroll_by(css(".panel"), 0.0, 100.0)
+  age = tab.bounding_box("Sank at 7 yr")
+  middle = Vector { x: 0.5, y: 0.5 }
+  press(tab, hand, "Sank at 7 yr", middle, false)
+  wait(1s)
+  slider = tab.bounding_box("Sealed at")
+  across = (age.x + age.width / 2.0 - slider.x) / slider.width
+  press(tab, hand, "Sealed at", Vector { x: across, y: 0.5 }, false)
+  expect tab.value("Sealed at") == "90"
+  press(tab, hand, "Next wall", middle, true)
+  expect tab.is_visible("Wall 13 of 16")
 }
