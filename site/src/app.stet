@@ -6,6 +6,7 @@ import ./draw/paint { CanvasLettering, Lettering }
 import ./state/playback { Scene }
 import ./state/workshop
 import ./views/cutaway_scene { CutawayStage, ReportPanel }
+import ./views/double_click
 import ./views/life_record { LifeRecord }
 import ./views/life_scene { LifePanel, LifeStage }
 import ./views/plan_chart { PlanChart }
@@ -35,7 +36,7 @@ fn hear_key(event: KeyEvent) {
 }
 
 view Page() {
-  <div class="page dark" on.keydown={hear_key(event)}>
+  <div class="page dark" on.mount={double_click.watch()} on.keydown={hear_key(event)}>
     <header class="masthead">
       <h1>"A Shell to Grow Into"</h1>
       <p>"Plan a nautilus. Will it float upright at every age?"</p>
@@ -78,12 +79,9 @@ view Bench() {
   </aside>
 }
 
-// One button serves every scene, so that it keeps the keyboard's focus. It ignores the second half
-// of a double click, which would otherwise skip a scene.
+// One button serves every scene, so that it keeps the keyboard's focus.
 view NextButton() {
   (label, scene) = next_step(playback.scene)
 
-  <button class="primary" on.click={if event.click_count < 2 { playback.show(scene) }}>
-    {label}
-  </button>
+  <button class="primary" on.click={playback.show(scene)}>{label}</button>
 }

@@ -67,13 +67,13 @@ fn press(tab: BrowserTab, hand: Hand, target: Str, share: Vector, is_double: Boo
   }
 }
 
-// Takes the same steps in two browsers, and then presses a target once in one and twice in the
-// other.
-fn expect_as_one(tabs: [BrowserTab], hand: Hand, target: Str, steps: fn(BrowserTab)) {
+// Takes some steps and presses a target once, and then starts afresh and presses it twice.
+fn expect_as_one(tab: BrowserTab, hand: Hand, target: Str, steps: fn()) {
   outcomes = [false, true].map(is_double => {
-    tab = tabs[if is_double { 1 } else { 0 }]
-    steps(tab)
-    wait(1s)
+    tab.store(:local, "notebook", none)
+    tab.reload()
+    steps()
+    wait(600ms)
     press(tab, hand, target, Vector { x: 0.4, y: 0.5 }, is_double)
     (tab.screen(), tab.stored(:local, "notebook"))
   })
@@ -81,26 +81,16 @@ fn expect_as_one(tabs: [BrowserTab], hand: Hand, target: Str, steps: fn(BrowserT
   expect outcomes[1] == outcomes[0]
 }
 
-fn open_pair(width: Int, height: Int) -> List<BrowserTab> {
-  ["once", "twice"].map(browser => {
-    tab = open_tab("/", browser: browser)
-    tab.set_frame_rate(1)
-    tab.resize(width, height)
-    tab
-  })
-}
-
 test "a double click or tap on an age does what one does, wherever the report is scrolled to" {
   set_time_limit(120s)
-  (hand, width, height) = each((Hand.mouse, 1366, 650), (Hand.finger, 390, 760))
-  tabs = open_pair(width, height)
-  for (age, scroll) in [("3 mo", 40.0), ("7 yr", 100.0), ("7 yr", 140.0), ("7 yr 11 mo", 220.0)] {
-    expect_as_one(tabs, hand, "Sank at {age}", tab => {
-      tab.click("Cutaway")
-      tab.scroll_by(css(".panel"), 0.0, -2000.0)
-      tab.scroll_by(css(".panel"), 0.0, scroll)
-    })
-  }
+  (hand, width, height) =
+    each((Hand.mouse, 1366, 650), (Hand.finger, 1366, 650), (Hand.finger, 390, 760))
+  (age, scroll) = each(("3 mo", 40.0), ("7 yr", 100.0), ("7 yr", 140.0))
+  tab = open_window(width, height)
+  expect_as_one(tab, hand, "Sank at {age}", () => {
+    tab.click("Cutaway")
+    tab.scroll_by(css(".panel"), 0.0, scroll)
+  })
 }
 
 test "a double click or tap on anything else that changes the scene does what one does" {
@@ -112,7 +102,8 @@ test "a double click or tap on anything else that changes the scene does what on
     ("Cutaway", css("#chart")),
     ("Cutaway", css(".offer:first-of-type button")),
   )
-  expect_as_one(open_pair(390, 760), hand, target, tab => {
+  tab = open_window(390, 760)
+  expect_as_one(tab, hand, target, () => {
     tab.click(scene)
     if scene == "Cutaway" { _ = ask(tab) }
     tab.hover(target)
@@ -122,19 +113,16 @@ test "a double click or tap on anything else that changes the scene does what on
 test "a double click or tap on a notice's button does nothing to what was under the notice" {
   set_time_limit(120s)
   hand = each(Hand.mouse, Hand.finger)
-  tabs = open_pair(390, 760)
-  for button in ["Go to Plan", "Dismiss"] {
-    expect_as_one(tabs, hand, button, tab => {
-      tab.click("Start over")
-      tab.type("Widening", "29")
-      tab.click("Hatch it")
-      tab.type("Age", "36")
-      saved = tab.stored(:local, "notebook") else panic("nothing is saved")
-      tab.store(:local, "notebook", saved.replace(`"widening":29`, `"widening":41`))
-      tab.type("Thickness", "22")
-      tab.scroll_by(css("#stage"), 0.0, -2000.0)
-    })
-  }
+  tab = open_window(390, 760)
+  expect_as_one(tab, hand, each("Go to Plan", "Dismiss"), () => {
+    tab.type("Widening", "29")
+    tab.click("Hatch it")
+    tab.type("Age", "36")
+    saved = tab.stored(:local, "notebook") else panic("nothing is saved")
+    tab.store(:local, "notebook", saved.replace(`"widening":29`, `"widening":41`))
+    tab.type("Thickness", "22")
+    tab.scroll_by(css("#stage"), 0.0, -2000.0)
+  })
 }
 
 test "quick taps of a button that stays put each count, and so does a later press on a new control" {

@@ -20,10 +20,11 @@ pub view LifeRecord() {
   // A finger may have come down to scroll, so it does nothing until it goes sideways or is lifted.
   var touched_at: Vector? = none
 
+  // This hears a mouse's press or a finger's tap, but not the rest of a double one that's dropped.
   fn press(event: PointerEvent) {
     if event.button != 0 { return }
-    if event.touch or event.pen { @touched_at = at(event.x, event.y) } else { @is_held = true }
-    scrub(event)
+    @is_held = true
+    visit(event)
   }
 
   fn scrub(event: PointerEvent) {
@@ -60,12 +61,11 @@ pub view LifeRecord() {
       role="img"
       aria-label="Depth, lift and tilt, by age"
       on.mount={await paint.animate(element, draw)}
-      on.pointerdown={press(event)}
+      on.mousedown={press(event)}
+      on.mouseup={let_go()}
+      on.pointerdown={if event.touch or event.pen { @touched_at = at(event.x, event.y) }}
       on.pointermove={scrub(event)}
-      on.pointerup={
-        if @touched_at is not none { visit(event) }
-        let_go()
-      }
+      on.pointerup={let_go()}
       on.pointercancel={let_go()}
     ></canvas>
   </figure>
