@@ -1,6 +1,9 @@
-import test_tabs { css, open_tab }
+import test_tabs { BrowserTab, css, open_blank_tab, open_tab }
 import ../draw/paint { Lettering, at }
-import ../helpers { FakeLettering, click_at, color, on_chart, point, pull, read_frame, texts_near }
+import ../helpers {
+  FakeLettering, canvas_size, click_at, color, figures, on_chart, point, pull, read_frame,
+  shown_wall, texts_near,
+}
 
 with test_tabs
 
@@ -87,4 +90,55 @@ test "an unsteady click picks a wall without thinning it" {
   pull(tab, "#chart", on_chart(tab, 39, 350), on_chart(tab, 39, 350) + at(1.0, -2.0))
   tab.pointer_up()
   expect tab.is_visible("Wall 7 of 16") and tab.value("Thickness") == "14"
+}
+
+fn open_phone() -> BrowserTab {
+  tab = open_blank_tab()
+  tab.add_touch_screen()
+  tab.resize(390, 760)
+  tab.set_frame_rate(1)
+  tab.visit("/")
+  tab
+}
+
+// Puts a finger on the chart and takes it through some places, and leaves it down.
+fn touch(tab: BrowserTab, places: [Vector], finger: Int = 1) {
+  tab.finger_down(css("#chart"), places[0].x, places[0].y, finger: finger)
+  for place in places[1..] {
+    tab.finger_move(css("#chart"), place.x, place.y, finger: finger)
+  }
+}
+
+fn has_scrolled(tab: BrowserTab) -> Bool { tab.bounding_box(css("h1")).y < 0.0 }
+
+test "a swipe up from the middle of the chart scrolls a phone, and a pinch there changes nothing" {
+  set_time_limit(120s)
+  tab = open_phone()
+  middle = canvas_size(tab, "#chart") / 2.0
+  touch(tab, [middle, middle - at(0.0, 100.0)])
+  tab.finger_up()
+  expect color(tab, "#chart", on_chart(tab, 50, 550)) == "#fff8ea"
+  expect has_scrolled(tab) and tab.is_disabled("Undo")
+  tab.scroll_by(css("#stage"), 0.0, -1000.0)
+  touch(tab, [middle])
+  touch(tab, [middle + at(20.0, 20.0), middle + at(60.0, 50.0)], finger: 2)
+  tab.finger_move(css("#chart"), middle.x - 40.0, middle.y - 30.0)
+  for finger in [1, 2] { tab.finger_up(finger: finger) }
+  expect tab.is_disabled("Undo") and tab.stored(:local, "notebook") is none
+}
+
+test "a finger selects a wall by a tap, and then drags its end without scrolling, as one step" {
+  set_time_limit(120s)
+  tab = open_phone()
+  expect tab.has_text(css("figcaption"), "With a finger, tap a wall and then drag its round end.")
+  tab.scroll_by(css("#stage"), 0.0, 5.0)
+  top = tab.bounding_box(css("h1")).y
+  touch(tab, [on_chart(tab, 39, 200)])
+  tab.finger_up()
+  touch(tab, [on_chart(tab, 39, 350), on_chart(tab, 39, 550)])
+  tab.finger_up()
+  expect tab.bounding_box(css("h1")).y == top
+  expect shown_wall(tab) == "Wall 7 of 16, 3 yr 3 mo, safe to 550 m" and figures(tab) == [2, 0, 55]
+  for button in ["Plan", "Undo"] { tab.click(button) }
+  expect tab.value("Thickness") == "14" and tab.is_disabled("Undo")
 }
