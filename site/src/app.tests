@@ -69,9 +69,11 @@ test "a swipe that scrolls the page does nothing else" {
   set_time_limit(120s)
   (scene, target, x, y) = each(
     ("Plan", css("#stage"), 150.0, 120.0),
+    ("Plan", css("#chart"), 200.0, 120.0),
     ("Plan", "How many", 250.0, 11.0),
     ("Life", css("#stage"), 150.0, 120.0),
     ("Life", css("#chart"), 200.0, 120.0),
+    ("Life", "Sealed at", 250.0, 11.0),
     ("Cutaway", css("#stage"), 150.0, 120.0),
     ("Cutaway", css("#chart"), 100.0, 120.0),
   )

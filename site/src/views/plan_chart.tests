@@ -1,7 +1,7 @@
 import test_tabs { BrowserTab, css, open_blank_tab, open_tab }
 import ../draw/paint { Lettering, at }
 import ../helpers {
-  FakeLettering, canvas_size, click_at, color, figures, on_chart, point, pull, read_frame,
+  FakeLettering, canvas_size, click_at, color, figures, on_chart, on_shell, point, pull, read_frame,
   shown_wall, texts_near,
 }
 
@@ -141,4 +141,66 @@ test "a finger selects a wall by a tap, and then drags its end without scrolling
   expect shown_wall(tab) == "Wall 7 of 16, 3 yr 3 mo, safe to 550 m" and figures(tab) == [2, 0, 55]
   for button in ["Plan", "Undo"] { tab.click(button) }
   expect tab.value("Thickness") == "14" and tab.is_disabled("Undo")
+}
+
+// Wall 15 is selected, and its round end is at 550 m in month 131.
+test "no swipe changes anything unless it starts on the selected wall's end, and one upward scrolls" {
+  set_time_limit(120s)
+  (month, depth) = each((131, 200), (131, 900), (119, 550), (39, 350), (33, 700), (-38, 500))
+  tab = open_phone()
+  (start, shown) = (on_chart(tab, month, depth), tab.screen())
+  for way in [at(-40.0, 0.0), at(25.0, 20.0), at(0.0, 60.0), at(-10.0, -100.0)] {
+    touch(tab, [start, start + way])
+    tab.finger_up()
+    expect tab.screen() == shown and tab.stored(:local, "notebook") is none
+  }
+
+  expect has_scrolled(tab)
+}
+
+test "no pinch changes anything, even if either finger is on the selected wall's end" {
+  set_time_limit(120s)
+  tab = open_phone()
+  (end, shown) = (on_chart(tab, 131, 550), tab.screen())
+  (gap, chart) = (on_chart(tab, 33, 700), css("#chart"))
+  fingers = each(
+    [(chart, end), (chart, gap)],
+    [(chart, gap), (chart, end)],
+    [(chart, end), (css("figcaption"), at(100.0, 20.0))],
+    [(css("#stage"), on_shell(tab, 136)), (chart, end)],
+  )
+  spread = each(6.0, 40.0)
+  for index, (target, place) in fingers {
+    tab.finger_down(target, place.x, place.y, finger: index + 1)
+  }
+
+  for index, (target, place) in fingers {
+    tab.finger_move(target, place.x, place.y + spread * F64(1 - index * 2), finger: index + 1)
+  }
+
+  for finger in [1, 2] { tab.finger_up(finger: finger) }
+  expect tab.screen() == shown and tab.stored(:local, "notebook") is none
+}
+
+test "a tap selects or adds a wall even if it slips, and a drag of its end does nothing more" {
+  set_time_limit(120s)
+  tab = open_phone()
+  touch(tab, [on_chart(tab, 119, 550), on_chart(tab, 119, 550) + at(0.0, -6.0)])
+  tab.finger_up()
+  expect shown_wall(tab) == "Wall 14 of 16, 9 yr 11 mo, safe to 550 m" and tab.is_disabled("Undo")
+  touch(tab, [on_chart(tab, 33, 900)])
+  tab.finger_up()
+  expect shown_wall(tab) == "Wall 7 of 17, 2 yr 9 mo, safe to 550 m"
+
+  // This begins nearer to the next wall, and is short enough to pass for a tap.
+  start = on_chart(tab, 33, 550) + at(8.0, 0.0)
+  touch(tab, [start, start + on_chart(tab, 33, 600) - on_chart(tab, 33, 550)])
+  tab.finger_up()
+  expect shown_wall(tab) == "Wall 7 of 17, 2 yr 9 mo, safe to 600 m"
+  for _ in 0..2 { tab.click("Undo") }
+  expect tab.value("How many") == "16" and tab.is_disabled("Undo")
+}
+
+test "the caption tells of fingers only on a touch screen" {
+  expect not open_tab("/").has_text(css("figcaption"), "finger")
 }
