@@ -82,7 +82,7 @@ h1, h2, h3, p { margin: 0 }
 .last-life { --line: #6f8fa3 }
 
 .stage canvas, .chart canvas { touch-action: pan-y pinch-zoom }
-.chart .editable { touch-action: none }
+@media not (any-pointer: coarse) { .for-touch { display: none } }
 .editable, .over-gap { cursor: copy }
 .over-wall { cursor: grab }
 .scrubbable { cursor: ew-resize }

@@ -52,9 +52,10 @@ test "random use doesn't break the page" {
 
 fn swipe_up(tab: BrowserTab, target: Str, x: F64, y: F64) {
   tab.finger_down(target, x, y)
+  top = tab.bounding_box(css("h1")).y
   tab.finger_move(target, x + 10.0, y - 100.0)
   tab.finger_up()
-  expect tab.bounding_box(css("h1")).y < 0.0
+  expect tab.bounding_box(css("h1")).y < min(top, 0.0)
 }
 
 test "on a phone, scrolling down to the report doesn't leave the cutaway" {

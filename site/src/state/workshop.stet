@@ -36,6 +36,7 @@ tested claim @settled == @notebook.value.entry(@sea).plan
 
 // The pointer that has hold of the selected wall.
 var holder: Grip? = none
+pub live is_holding = @holder is not none
 
 // The plan may have lost walls since one was chosen.
 pub live selected = @chosen.clamp(0, @plan.walls.size - 1)

@@ -52,14 +52,15 @@ test "Escape or Undo in the middle of a drag takes it back, and ends it" {
   expect tab.value("Sealed at") == "39" and tab.is_disabled("Undo")
 }
 
-test "a second finger is ignored, and an interrupted touch leaves no wall behind" {
+test "an interrupted touch adds no wall, and takes back its drag" {
   tab = open_tab("/")
-  (first, second) = (on_chart(tab, 33, 500), on_chart(tab, 56, 500))
-  tab.finger_down(css("#chart"), first.x, first.y)
-  tab.finger_down(css("#chart"), second.x, second.y, finger: 2)
-  expect tab.value("How many") == "17"
+  touch(tab, [on_chart(tab, 33, 500)])
   tab.cancel_touch()
   expect tab.value("How many") == "16"
+  touch(tab, [on_chart(tab, 131, 550), on_chart(tab, 131, 800)])
+  expect tab.value("Thickness") == "32"
+  tab.cancel_touch()
+  expect tab.value("Thickness") == "22" and tab.is_disabled("Undo")
 }
 
 test "the last life's troubles are marked under the walls, in their own sea only" {
@@ -92,12 +93,14 @@ test "an unsteady click picks a wall without thinning it" {
   expect tab.is_visible("Wall 7 of 16") and tab.value("Thickness") == "14"
 }
 
+// It's scrolled so that the chart is clear of the footer, or a finger's step would scroll it there.
 fn open_phone() -> BrowserTab {
   tab = open_blank_tab()
   tab.add_touch_screen()
   tab.resize(390, 760)
   tab.set_frame_rate(1)
   tab.visit("/")
+  tab.scroll_by(css("#stage"), 0.0, 60.0)
   tab
 }
 
@@ -109,7 +112,7 @@ fn touch(tab: BrowserTab, places: [Vector], finger: Int = 1) {
   }
 }
 
-fn has_scrolled(tab: BrowserTab) -> Bool { tab.bounding_box(css("h1")).y < 0.0 }
+fn has_scrolled(tab: BrowserTab) -> Bool { tab.bounding_box(css("h1")).y < -80.0 }
 
 test "a swipe up from the middle of the chart scrolls a phone, and a pinch there changes nothing" {
   set_time_limit(120s)
@@ -130,8 +133,7 @@ test "a swipe up from the middle of the chart scrolls a phone, and a pinch there
 test "a finger selects a wall by a tap, and then drags its end without scrolling, as one step" {
   set_time_limit(120s)
   tab = open_phone()
-  expect tab.has_text(css("figcaption"), "With a finger, tap a wall and then drag its round end.")
-  tab.scroll_by(css("#stage"), 0.0, 5.0)
+  expect tab.has_text(css("figcaption"), "A finger drags only the selected wall, by its round end.")
   top = tab.bounding_box(css("h1")).y
   touch(tab, [on_chart(tab, 39, 200)])
   tab.finger_up()
