@@ -38,6 +38,78 @@ test "Undo takes back Show one that works, even after a look at another sea" {
   expect tab.value("Widening") == "41"
 }
 
+// The Widening and Tightness of the plan that's on the screen.
+fn coil(tab: BrowserTab) -> (Int, Int) {
+  [widening, tightness] = ["Widening", "Tightness"].filter_map(it => tab.value(it).to_int())
+    else panic("they aren't both sliders")
+  (widening, tightness)
+}
+
+// The same for that plan, and then for each that Undo leads to.
+fn undo_all(tab: BrowserTab) -> List<(Int, Int)> {
+  var coils: List<(Int, Int)> = [coil(tab)]
+  while tab.is_enabled("Undo") {
+    tab.press("ctrl+z")
+    coils.push(coil(tab))
+  }
+
+  coils
+}
+
+// Steps are quicker in a small window.
+fn open_plan() -> BrowserTab {
+  tab = open_tab("/")
+  tab.set_frame_rate(1)
+  tab.resize(320, 300)
+  tab
+}
+
+test "Undo past a reload keeps the plan that it leaves" {
+  set_time_limit(120s)
+  tab = open_plan()
+  tab.type("Widening", "41")
+  tab.click("Start over")
+  tab.type("Widening", "33")
+  for widening in ["41", "33"] {
+    tab.reload()
+    tab.click("Undo")
+    expect tab.value("Widening") == widening
+  }
+}
+
+test "small changes that were undone take no kept plan's place, and a reload forgets them" {
+  set_time_limit(240s)
+  tab = open_plan()
+  tab.type("Widening", "41")
+  tab.click("Start over")
+  tab.type("Widening", "33")
+  for button in ["Show one that works", "Undo"] { tab.click(button) }
+  for tightness in reverse 51..=99 {
+    tab.type("Tightness", "{tightness}")
+    tab.press("ctrl+z")
+  }
+
+  tab.reload()
+  expect undo_all(tab) == [(33, 100), (41, 100)]
+}
+
+test "looking through 50 kept plans costs only the one that was replaced longest ago" {
+  set_time_limit(240s)
+  tab = open_plan()
+  for tightness in 1..=50 {
+    tab.type("Tightness", "{tightness}")
+    tab.press_in("Start over", "enter")
+  }
+
+  tab.type("Widening", "41")
+  tab.reload()
+  expect undo_all(tab).size == 51
+  for _ in 0..2 { tab.click("Redo") }
+  tab.reload()
+  older = List.filled_by(49, index => (28, 50 - index)).filter(it => it != (28, 3))
+  expect undo_all(tab) == [(28, 3), (41, 100)] + older
+}
+
 // All that can put another plan in place of a person's own, or make a tab forget its steps.
 type Upset = example | start_over | link | link_in_new_tab | other_sea | reload | undo_and_reload
 
