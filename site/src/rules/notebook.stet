@@ -6,6 +6,9 @@ import ./sea { Sea }
 
 const most_set_aside = 50
 
+// How a sea's plan gives way to another.
+pub type Move = change | replace
+
 // `set_aside` has the plans that were replaced whole, oldest first, so that Undo can still reach
 // them once a tab has forgotten its steps.
 pub data Entry { sea: Sea, plan: Plan, set_aside: List<Plan> = [] }
@@ -37,10 +40,15 @@ pub fn Notebook.entry(self, sea: Sea) -> Entry {
   @entries.first_where(entry => entry.sea == sea) else Entry { sea, plan: first_draft(sea) }
 }
 
-pub fn Notebook.keep(edit self, sea: Sea, plan: Plan, is_adopted: Bool) {
+pub fn Notebook.keep(edit self, sea: Sea, plan: Plan, move: Move) {
   var entry = @entry(sea)
 
   // Going back to a plan that was set aside may leave days of work behind, so that's kept in turn.
-  if is_adopted or entry.set_aside.has(plan) { entry.replace(plan) } else { entry.plan = plan }
+  if move == :replace or entry.set_aside.has(plan) {
+    entry.replace(plan)
+  } else {
+    entry.plan = plan
+  }
+
   @entries = @entries.filter(other => other.sea != sea) + [entry]
 }

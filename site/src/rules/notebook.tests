@@ -8,18 +8,18 @@ fn set_aside(notebook: Notebook, sea: Sea) -> List<Int> {
 
 test "the last 50 plans that were replaced are set aside, in their own sea" {
   var notebook = Notebook {}
-  for tightness in 0..=60 { notebook.keep(:reef, own(tightness), true) }
-  notebook.keep(:ancient, own(0), true)
+  for tightness in 0..=60 { notebook.keep(:reef, own(tightness), :replace) }
+  notebook.keep(:ancient, own(0), :replace)
   expect set_aside(notebook, :reef) == List.filled_by(50, index => 10 + index)
   expect set_aside(notebook, :ancient) == []
 }
 
 test "an edit sets nothing aside, but going back to an older plan keeps the newer" {
   var notebook = Notebook {}
-  for tightness in [1, 2] { notebook.keep(:reef, own(tightness), false) }
-  notebook.keep(:reef, own(3), true)
-  notebook.keep(:reef, own(4), false)
+  for tightness in [1, 2] { notebook.keep(:reef, own(tightness), :change) }
+  notebook.keep(:reef, own(3), :replace)
+  notebook.keep(:reef, own(4), :change)
   expect set_aside(notebook, :reef) == [2]
-  notebook.keep(:reef, own(2), false)
+  notebook.keep(:reef, own(2), :change)
   expect set_aside(notebook, :reef) == [2, 4]
 }

@@ -1,12 +1,12 @@
 import ./coil { Coil }
 import ./examples { first_draft }
-import ./notebook { Entry }
+import ./notebook { Entry, Move }
 import ./plan { Plan }
 import ./sketches { Sketch }
 
-test "whatever the page saves opens as it was" (sea: Sea, saves: List<(Sea, Sketch, Bool)>) {
+test "whatever the page saves opens as it was" (sea: Sea, saves: List<(Sea, Sketch, Move)>) {
   var notebook = Notebook { sea }
-  for (home, sketch, is_adopted) in saves { notebook.keep(home, sketch.plan(), is_adopted) }
+  for (home, sketch, move) in saves { notebook.keep(home, sketch.plan(), move) }
   expect Salvage.of(json.encode(notebook)) == Salvage { notebook }
 }
 

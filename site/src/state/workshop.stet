@@ -1,14 +1,14 @@
 // The plan that's being worked on. An edit shows at once, and `settle` then makes all the edits of
 // one gesture into a single step for Undo, and saves them.
 import storage
-import extra/undo { History }
 import widgets/toasts
 import ../rules/age { Month }
 import ../rules/coil { Coil }
-import ../rules/notebook { Entry, Notebook }
+import ../rules/notebook { Move, Notebook }
 import ../rules/plan { Plan, Thickness, WallCount }
 import ../rules/salvage { Salvage }
 import ../rules/sea { Sea }
+import ../rules/trail { Trail }
 import ../rules/vector { Vector }
 
 // A click may wander this many pixels before it counts as a drag.
@@ -27,9 +27,10 @@ live notebook = storage.slot(
 
 pub var sea: Sea = @notebook.value.sea
 pub var plan: Plan = @notebook.value.entry(@sea).plan
-pub var history: History<Plan> = saved_history(@notebook.value.entry(@sea))
-var settled: Plan = @plan
+pub var trail = Trail(@notebook.value.entry(@sea))
 var chosen = @plan.walls.size - 2
+
+live settled = @trail.plan
 
 // A reload brings back the plan as it was last settled.
 tested claim @settled == @notebook.value.entry(@sea).plan
@@ -127,19 +128,17 @@ pub fn cancel_touch() {
 
 pub fn settle(is_adopted: Bool = false) {
   @holder = none
-  if @plan == @settled { return }
-  @history.record(@settled)
-  save(is_adopted: is_adopted)
+  if @trail.advance(@plan, is_adopted) is some(move) { save(move) }
 }
 
 pub fn undo() {
   settle()
-  if @history.undo(edit @plan) { save() }
+  if @trail.undo() is some(move) { save(move) }
 }
 
 pub fn redo() {
   settle()
-  if @history.redo(edit @plan) { save() }
+  if @trail.redo() is some(move) { save(move) }
 }
 
 pub fn choose_sea(next: Sea) {
@@ -150,27 +149,16 @@ pub fn choose_sea(next: Sea) {
   load()
 }
 
-fn save(is_adopted: Bool = false) {
-  @settled = @plan
+fn save(move: Move) {
+  @plan = @settled
   (home, latest) = (@sea, @plan)
-  @notebook.change(it => it.keep(home, latest, is_adopted))
+  @notebook.change(it => it.keep(home, latest, move))
 }
 
 fn load() {
   @holder = none
-  entry = @notebook.value.entry(@sea)
-  @plan = entry.plan
-  @settled = @plan
-  @history = saved_history(entry)
-}
-
-fn saved_history(entry: Entry) -> History<Plan> {
-  var steps = History<Plan>.new()
-  for earlier in entry.set_aside {
-    if earlier != entry.plan { steps.record(earlier) }
-  }
-
-  steps
+  @trail = Trail(@notebook.value.entry(@sea))
+  @plan = @settled
 }
 
 fn follow_other_tab() {

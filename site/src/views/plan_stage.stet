@@ -112,10 +112,10 @@ pub view PlanStage() {
 
 view PlanTools() {
   <div class="corner top-left">
-    <Tool label="Undo" disabled={not workshop.history.can_undo()} on.click={workshop.undo()}>
+    <Tool label="Undo" disabled={not workshop.trail.can_undo()} on.click={workshop.undo()}>
       <Icon name={icons.undo_2}/>
     </Tool>
-    <Tool label="Redo" disabled={not workshop.history.can_redo()} on.click={workshop.redo()}>
+    <Tool label="Redo" disabled={not workshop.trail.can_redo()} on.click={workshop.redo()}>
       <Icon name={icons.redo_2}/>
     </Tool>
   </div>
