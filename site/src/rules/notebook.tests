@@ -20,6 +20,13 @@ test "an edit sets nothing aside, but going back to an older plan keeps the newe
   notebook.keep(:reef, own(3), :replace)
   notebook.keep(:reef, own(4), :change)
   expect set_aside(notebook, :reef) == [2]
-  notebook.keep(:reef, own(2), :change)
+  notebook.keep(:reef, own(2), :revisit)
   expect set_aside(notebook, :reef) == [2, 4]
+}
+
+test "an edit that happens to give a kept plan sets nothing aside" {
+  var notebook = Notebook {}
+  for tightness in [1, 2] { notebook.keep(:reef, own(tightness), :replace) }
+  for tightness in [1, 2, 1] { notebook.keep(:reef, own(tightness), :change) }
+  expect set_aside(notebook, :reef) == [1]
 }

@@ -8,7 +8,7 @@ import ./sea { Sea }
 // The seas in `lost` are back at their first drafts.
 pub data Salvage { notebook: Notebook, lost: List<Sea> = [] }
 
-// What can be read of one entry.
+// What can be read of one entry. Its plan is taken not to be revisited, so that Undo will keep it.
 data Scrap { sea: Sea?, plan: Plan?, set_aside: List<Plan> }
 
 // Returns none if nothing can be read.

@@ -114,10 +114,16 @@ test "wherever the text is cut off, each sea has its own plan or is named as los
 
 test "a notebook from before plans were set aside still opens, whole or damaged" {
   entries = Sea.all.map(sea => Entry { sea, plan: numbered(sea, 0) })
-  text = json.encode(Notebook { entries }).replace(`,"set_aside":[]`, "")
+  text = json.encode(Notebook { entries }).replace(`,"set_aside":[],"is_revisited":false`, "")
   expect Salvage.of(text) == Salvage { notebook: Notebook { entries } }
   damaged = Salvage.of(text.replace(":42", each(":99", ":"))) else panic("nothing was read")
   expect damaged.notebook.entries[..2] == entries[..2] and damaged.lost == [:twilight]
+}
+
+test "a notebook from before plans were marked as revisited still opens" {
+  text = json.encode(full_notebook()).replace(`,"is_revisited":false`, "")
+  expect not text.contains("revisited")
+  expect Salvage.of(text) == Salvage { notebook: full_notebook() }
 }
 
 test "nothing can be read of a text that has no entry" {

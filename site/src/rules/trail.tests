@@ -64,7 +64,7 @@ fn press_in_tab(edit notebook: Notebook, edit trail: Trail, press: Press, fresh:
     }
   }
 
-  if move is some(made) { notebook.keep(:reef, trail.plan, made) }
+  if move is some(made) { notebook.keep(:reef, trail.plan(), made) }
 }
 
 // Each round of presses is repeated, so that a few of them can pass the limit of 50.
@@ -81,7 +81,7 @@ fn expect_as_model(rounds: [(List<Press>, Int)]) {
     }
 
     entry = notebook.entry(:reef)
-    expect entry.plan == numbered(model.shown()) and trail.plan == entry.plan
+    expect entry.plan == numbered(model.shown()) and trail.plan() == entry.plan
     expect entry.set_aside == model.kept().map(numbered)
     expect trail.can_undo() == (model.position > 0)
     expect trail.can_redo() == (model.position < model.steps.size - 1)

@@ -30,7 +30,7 @@ pub var plan: Plan = @notebook.value.entry(@sea).plan
 pub var trail = Trail(@notebook.value.entry(@sea))
 var chosen = @plan.walls.size - 2
 
-live settled = @trail.plan
+live settled = @trail.plan()
 
 // A reload brings back the plan as it was last settled.
 tested claim @settled == @notebook.value.entry(@sea).plan

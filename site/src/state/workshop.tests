@@ -78,7 +78,7 @@ test "Undo past a reload keeps the plan that it leaves" {
 }
 
 test "small changes that were undone take no kept plan's place, and a reload forgets them" {
-  set_time_limit(240s)
+  set_time_limit(120s)
   tab = open_plan()
   tab.type("Widening", "41")
   tab.click("Start over")
@@ -94,7 +94,7 @@ test "small changes that were undone take no kept plan's place, and a reload for
 }
 
 test "looking through 50 kept plans costs only the one that was replaced longest ago" {
-  set_time_limit(240s)
+  set_time_limit(120s)
   tab = open_plan()
   for tightness in 1..=50 {
     tab.type("Tightness", "{tightness}")
