@@ -176,6 +176,21 @@ test "once the last wall is removed, the controls show the one before it" {
   expect tab.value("How many") == "15"
 }
 
+test "a wall that's added after the last was removed is the one that's shown and thickened" {
+  set_time_limit(120s)
+  tab = pause_at(120)
+  for button in ["Next wall", "Remove this wall", "Add a wall behind this one"] {
+    tab.click(button)
+  }
+
+  expect shown_wall(tab) == "Wall 15 of 16, 10 yr 5 mo, safe to 550 m"
+  tab.type("Thickness", "40")
+  expect shown_wall(tab) == "Wall 15 of 16, 10 yr 5 mo, safe to 1000 m"
+  tab.click("Next wall")
+  expect shown_wall(tab) == "Wall 16 of 16, 10 yr 11 mo, safe to 550 m"
+  expect figures(tab) == [4, 15, 48]
+}
+
 fn set_in_other_tab(slider: Str, level: Int) {
   other = open_tab("/")
   other.set_frame_rate(1)
