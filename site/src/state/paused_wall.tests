@@ -191,6 +191,48 @@ test "a wall that's added after the last was removed is the one that's shown and
   expect figures(tab) == [4, 15, 48]
 }
 
+type Button = previous | next | add | remove
+
+// Presses a button if it's enabled, and does the same to a list of months and a position in it.
+fn press_both(tab: BrowserTab, button: Button, edit months: List<Int>, edit index: Int) {
+  label = (steppers + changers)[Int(button)]
+  if tab.is_disabled(label) { return }
+  tab.click(label)
+  match button {
+    :previous => index -= 1
+    :next => index += 1
+    :add => months.insert(index, (months[index - 1] + months[index]).floor_div(2))
+    :remove => {
+      _ = months.remove(index)
+      index = min(index, months.size - 1)
+    }
+  }
+}
+
+test "whichever buttons come first, a change goes to the wall that was chosen or added" {
+  set_time_limit(120s)
+  (first, second) = (each(Button.all), each(Button.all))
+  tab = open_tab("/")
+  tab.set_frame_rate(1)
+  tab.resize(320, 300)
+  tab.type("How many", "4")
+  tab.click("Hatch it")
+  tab.type("Age", "-20")
+  for _ in 0..2 { tab.click("Next wall") }
+  var months: List<Int> = [-30, 27, 85, 142], index = 3
+  for button in [first, second, Button.add] {
+    press_both(tab, button, edit months, edit index)
+    expect tab.is_visible("Wall {index + 1} of {months.size}")
+    expect tab.value("Sealed at") == "{months[index]}"
+  }
+
+  tab.type("Thickness", "40")
+  tab.click("Plan")
+  expect tab.is_visible("Wall {index + 1} of {months.size}")
+  expect shown_walls(tab)
+    == months.map(month => Wall { month, thickness: if month == months[index] { 40 } else { 22 } })
+}
+
 fn set_in_other_tab(slider: Str, level: Int) {
   other = open_tab("/")
   other.set_frame_rate(1)
