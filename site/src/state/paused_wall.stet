@@ -26,6 +26,8 @@ pub fn select(index: Int) {
 }
 
 pub fn slide(change: Edit) {
+  // The controls stay at this position, which is also where an added wall goes.
+  @chosen = @selected
   @draft = revision.revise(@plan, @selected, playback.month, change)
 }
 
