@@ -1,5 +1,7 @@
-import test_tabs { css, open_tab }
-import ../helpers { FakeLettering, canvas_size, color, read_frame, texts_near }
+import test_tabs { BrowserTab, css, open_tab, wait }
+import ../helpers {
+  FakeLettering, Writing, canvas_size, color, open_at_month, read_frame, texts_near,
+}
 import ../rules/examples { worked_example }
 import ../rules/plan { Plan }
 import ../rules/sea { Sea }
@@ -107,4 +109,37 @@ test "as it plays, weight and lift glide toward the next month's"
     expect texts_near(stage, camera.show(weight) + at(0.0, 51.0), 0.01) == ["weight"]
     expect texts_near(stage, camera.show(lift) - at(0.0, 51.0), 0.01) == ["lift"]
   }
+}
+
+// Where the arrows' names are written, and the colors on a line across the shell.
+fn pose(tab: BrowserTab) -> (List<Writing>, List<Text>) {
+  size = canvas_size(tab, "#stage")
+  writings = read_frame(tab).stage
+  expect writings.any(it => it.text == "lift")
+  expect color(tab, "#stage", at(size.x / 2.0, size.y - 2.0)) != "#1d2730"
+  (
+    writings,
+    List.filled_by(8, step => color(tab, "#stage", focus(size) + at(F64(step * 20 - 70), -60.0))),
+  )
+}
+
+test "paused just short of a month, the animal is as at its age, and no change to a wall moves it"
+    with Lettering = FakeLettering {} {
+  set_time_limit(120s)
+  tab = open_at_month(84)
+  at_seven = pose(tab)
+  tab.type("Age", "83")
+  tab.click("Slow")
+  tab.set_frame_rate(20)
+  tab.click("Play")
+  wait(950ms)
+  tab.click("Pause")
+  expect tab.texts(css(".age")) == ["7 yr"]
+    and tab.texts(css(".figure"))[1..3] == ["373 m", "14° up"]
+  paused = pose(tab)
+  tab.type("Thickness", "2")
+  expect tab.is_visible("Wall 11 of 16") and pose(tab) == paused
+  tab.click("Remove this wall")
+  expect tab.is_visible("Wall 11 of 15") and pose(tab) == paused
+  expect paused == at_seven
 }
