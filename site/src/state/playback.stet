@@ -30,6 +30,9 @@ var sightings = Sightings()
 pub live month: Month = nearest_month(@time.floor())
 pub live now = @life.at(@month)
 
+// Between two months the picture is partway to the next, which a change to a wall could reach.
+tested claim @is_playing or @time == F64(@month)
+
 // In the cutaway, the life of the last different plan whose cutaway was seen in this sea.
 pub live earlier: Life? = if @scene == :cutaway
     and @sightings.seas.get(@life.sea)?.earlier is some(plan) {
