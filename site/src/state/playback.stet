@@ -92,9 +92,10 @@ pub fn visit(month: Int) {
 }
 
 pub fn toggle_play() {
+  if @is_playing { return visit(@month) }
   paused_wall.leave()
   if @month == last_month { @time = F64(first_month) }
-  @is_playing = not @is_playing
+  @is_playing = true
 }
 
 pub fn set_speed(next: Speed) { @speed = next }
