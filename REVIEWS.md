@@ -1,5 +1,7 @@
 # Reviews
 
+Bugs 1 to 4 have since been fixed, and README.md has the owner's answers to the questions.
+
 ## 2027-01-08, at 5aa7b5c
 
 Tried in Chromium, with a real mouse, keys and touch where it mattered:

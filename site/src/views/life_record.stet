@@ -17,7 +17,7 @@ fn visit(event: PointerEvent) { playback.visit(nearest_month(time_at(event.x, ev
 pub view LifeRecord() {
   var is_held = false
 
-  // A finger may have come down to scroll, so it does nothing until it goes sideways or is lifted.
+  // A finger may have come down to scroll, so it does nothing until it goes sideways or taps.
   var touched_at: Vector? = none
 
   // This hears a mouse's press or a finger's tap, but not the rest of a double one that's dropped.
