@@ -1,4 +1,6 @@
-import test_tabs { open_tab }
+import test_tabs { css, open_tab }
+import ../helpers { ask, figures }
+import ../rules/examples { first_draft }
 
 with test_tabs
 
@@ -21,4 +23,43 @@ test "a link gives a friend the same shell, and Undo gives them back their own" 
 test "a link that was cut short is refused" {
   tab = open_tab("/?shell=eyJzZWEi")
   expect tab.is_visible("That link doesn't hold a whole plan.") and tab.is_disabled("Undo")
+}
+
+const link_notice = "This plan came from a link. Undo brings back your own."
+
+fn link_to(sea: Sea, plan: Plan) -> Text { "/?shell={pack(Parcel { sea, plan })}" }
+
+test "a link can give one sea another's plan, whose offers still show only in their own sea" {
+  set_time_limit(120s)
+  tab = open_tab(link_to(:ancient, first_draft(:reef)))
+  tab.set_frame_rate(1)
+  expect tab.is_visible(link_notice)
+  for target in ["Reef slope", "Cutaway"] { tab.click(target) }
+  offers = ask(tab)
+  expect offers.size == 3
+  for target in ["Plan", "Ancient sea"] { tab.click(target) }
+  expect figures(tab) == [70, 11, 94]
+  expect tab.count(css(".offer")) == 0 and tab.is_visible("What would help?")
+  for target in ["Plan", "Reef slope", "Cutaway"] { tab.click(target) }
+  expect tab.texts(css(".offer h3")) == offers
+}
+
+test "a link to the plan that's already there replaces nothing, and says nothing" {
+  tab = open_tab("/")
+  tab.type("Widening", "41")
+  var plan = first_draft(:reef)
+  plan.coil.widening = 41
+  tab.visit(link_to(:reef, plan))
+  expect tab.value("Widening") == "41" and not tab.has_text(css("body"), "link")
+  expect tab.is_disabled("Undo") and tab.address() == "/"
+}
+
+test "a link's text stays as it is, since people have sent them" {
+  tab = open_tab("/")
+  tab.type("How many", "2")
+  tab.click("Cutaway")
+  tab.click("Copy link")
+  walls = `[{"month":-30,"thickness":22},{"month":142,"thickness":22}]`
+  parcel = `{"sea":"reef","plan":{"coil":{"widening":28,"tightness":100},"walls":` + walls + `}}`
+  expect tab.copied()?.cut('?').1 == "shell={codec.base64_url(parcel)}"
 }

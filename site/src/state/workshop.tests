@@ -110,6 +110,38 @@ test "looking through 50 kept plans costs only the one that was replaced longest
   expect undo_all(tab) == [(28, 3), (41, 100)] + older
 }
 
+test "a kept plan that an edit puts out of Redo's reach is back for Undo after a reload" {
+  set_time_limit(120s)
+  tab = open_plan()
+  tab.type("Widening", "41")
+  tab.click("Start over")
+  tab.type("Widening", "33")
+  tab.reload()
+  tab.click("Undo")
+  tab.type("Tightness", "50")
+  expect tab.is_disabled("Redo")
+  tab.reload()
+  expect undo_all(tab) == [(41, 50), (33, 100), (41, 100)]
+}
+
+test "a plan that was pushed out isn't kept again after a reload and a change that's undone" {
+  set_time_limit(120s)
+  tab = open_plan()
+  for tightness in 1..=50 {
+    tab.type("Tightness", "{tightness}")
+    tab.press_in("Start over", "enter")
+  }
+
+  tab.type("Widening", "41")
+  tab.reload()
+  expect undo_all(tab).last() == (28, 1)
+  tab.reload()
+  tab.type("Widening", "33")
+  for _ in 0..2 { tab.click("Undo") }
+  tab.reload()
+  expect undo_all(tab) == [(41, 100)] + List.filled_by(49, index => (28, 50 - index))
+}
+
 // All that can put another plan in place of a person's own, or make a tab forget its steps.
 type Upset = example | start_over | link | link_in_new_tab | other_sea | reload | undo_and_reload
 
@@ -257,6 +289,16 @@ test "a reload brings back a drag that another sea or scene cut short" {
 
 fn saved_text(tab: BrowserTab) -> Text {
   tab.stored(:local, "notebook") else panic("nothing is saved")
+}
+
+test "the saved text stays as it is, since people's browsers hold it" {
+  tab = open_tab(link(33))
+  tab.visit(link(34))
+  tab.click("Undo")
+  kept = [33, 34].map(plan_text).join(",")
+  entry = `{"sea":"reef","plan":` + plan_text(33) + `,"set_aside":[` + kept + `]`
+  expect saved_text(tab) == `{"sea":"reef","entries":[` + entry + `,"is_revisited":true}]}`
+  expect tab.stored_keys(:local) == ["notebook"]
 }
 
 const twilight_notice =

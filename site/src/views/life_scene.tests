@@ -124,3 +124,22 @@ test "on a laptop, the age, Play and the wall's controls are all in sight at onc
   last_gauge = tab.bounding_box(css(".gauges > :last-child"))
   expect last_gauge.y + last_gauge.height <= foot + 1.0
 }
+
+test "Play at the last age starts again from the egg" {
+  tab = open_at_month(144)
+  tab.click("Play")
+  expect tab.is_visible("Pause") and tab.texts(css(".age")) == ["in the egg"]
+}
+
+test "the gauges weigh a hatchling in milligrams, and say when no chamber is sound" {
+  set_time_limit(120s)
+  tab = open_at_month(0)
+  expect tab.has_text(css(".gauges"), "Gas lifts 153.8 mg of 153.8 mg under water.")
+  tab.click("Plan")
+  tab.type("Innermost thickness", "2")
+  tab.type("Outermost thickness", "2")
+  tab.click("Hatch it")
+  [_, depth, _, chambers] = figures_at(tab, 12) else panic("there aren't four gauges")
+  expect depth == "303 m" and chambers == "4 sealed, 4 cracked"
+  expect tab.is_visible("It has no sound chambers.")
+}

@@ -43,6 +43,15 @@ test "a click picks a wall or adds one, but does nothing on the labels" {
   expect tab.is_visible("Wall 7 of 17") and tab.value("Sealed at") == "33"
 }
 
+test "a right click picks no wall on Plan's chart, and no age on the cutaway's" {
+  tab = open_tab("/")
+  tab.right_click(css("#chart"))
+  expect tab.is_visible("Wall 15 of 16") and tab.stored(:local, "notebook") is none
+  tab.click("Cutaway")
+  tab.right_click(css("#chart"))
+  expect tab.is_visible("A life that left its marks")
+}
+
 test "Escape or Undo in the middle of a drag takes it back, and ends it" {
   tab = open_tab("/")
   pull(tab, "#chart", on_chart(tab, 39, 350), on_chart(tab, 44, 700))

@@ -1,4 +1,4 @@
-import test_tabs { open_tab }
+import test_tabs { css, open_tab }
 import ../draw/paint { Lettering }
 import ../helpers {
   FakeLettering, canvas_size, click_at, color, grade_walls, on_shell, pull, read_frame, texts_near,
@@ -59,6 +59,16 @@ test "on a large screen, a click near a chamber's rim adds a wall" {
   camera = plan_camera(coil, canvas_size(tab, "#stage"))
   click_at(tab, "#stage", camera.spot(coil.rear_at(137.5), 0.875))
   expect tab.value("How many") == "17"
+}
+
+test "the note under the shell says when there's no room for another wall" {
+  tab = open_tab("/")
+  tab.type("How many", "48")
+  expect tab.texts(css(".stage .note"))
+    == ["Drag a wall to move it. A shell can't have more than 48."]
+  tab.click("Remove this wall")
+  expect tab.texts(css(".stage .note"))
+    == ["Drag a wall to move it. Click in a chamber to add one."]
 }
 
 type Percent = Int where 0 <= it <= 100
