@@ -61,6 +61,19 @@ test "Escape or Undo in the middle of a drag takes it back, and ends it" {
   expect tab.value("Sealed at") == "39" and tab.is_disabled("Undo")
 }
 
+test "another tab's change in the middle of a drag ends it, and isn't saved over" {
+  tab = open_tab("/")
+  tab.type("Widening", "29")
+  saved = tab.stored(:local, "notebook") else panic("nothing is saved")
+  theirs = saved.replace(`"widening":29`, `"widening":41`)
+  pull(tab, "#chart", on_chart(tab, 39, 350), on_chart(tab, 44, 700))
+  tab.store(:local, "notebook", theirs)
+  point(tab, "#chart", on_chart(tab, 46, 800))
+  tab.pointer_up()
+  expect shown_wall(tab) == "Wall 7 of 16, 3 yr 3 mo, safe to 350 m"
+  expect tab.value("Widening") == "41" and tab.stored(:local, "notebook") == theirs
+}
+
 test "an interrupted touch adds no wall, and takes back its drag" {
   tab = open_tab("/")
   touch(tab, [on_chart(tab, 33, 500)])

@@ -178,3 +178,33 @@ test "How many respaces a moved wall, as the panel says" {
   slide(tab, "How many", 16)
   expect tab.is_visible("Wall 15 of 16") and tab.value("Sealed at") == "131"
 }
+
+test "the chosen wall is selected again when the plan has enough walls for it once more" {
+  set_time_limit(120s)
+  tab = open_tab("/")
+  tab.set_frame_rate(1)
+  slide(tab, "How many", 4)
+  slide(tab, "Thickness", 30)
+  tab.click("Remove this wall")
+  expect tab.is_visible("Wall 3 of 3")
+  slide(tab, "How many", 16)
+  expect tab.is_visible("Wall 15 of 16")
+
+  // Adding a wall chooses it.
+  slide(tab, "How many", 4)
+  tab.click("Add a wall behind this one")
+  expect tab.is_visible("Wall 4 of 5") and tab.value("Sealed at") == "113"
+}
+
+test "even the earliest wall can be changed in Plan, since no month has been lived" {
+  set_time_limit(120s)
+  tab = open_tab("/")
+  tab.set_frame_rate(1)
+  slide(tab, "How many", 3)
+  for _ in 0..2 { tab.click("Previous wall") }
+  slide(tab, "Thickness", 30)
+  slide(tab, "Sealed at", -29)
+  tab.click("Add a wall behind this one")
+  expect shown_walls(tab)[..2].map(wall => (Int(wall.month), wall.safe_depth()))
+    == [(-30, 750), (-29, 750)]
+}
