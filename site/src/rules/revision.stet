@@ -1,19 +1,24 @@
-// Changes to one wall of an animal that's partway through its life. The months up to and including
-// its age have been lived, so no change reaches into them.
-import ./age { Month }
+// Changes to one wall, in Plan or partway through a life. The months up to and including the
+// animal's age have been lived, so no change reaches into them.
+import ./age { Month, first_month, last_month }
 import ./plan { Plan, Thickness, Wall }
+
+// This is the age in Plan, where no month has been lived.
+pub const before_life = first_month - 1
+
+pub type Age = Int where before_life <= it <= last_month
 
 // A wall that's added goes behind the chosen one, and so takes its position in the list.
 pub type Edit = move(month: Int) | thicken(Thickness) | add | remove
 
-pub fn is_sealed(plan: Plan, index: Int, age: Month) -> Bool {
+pub fn is_sealed(plan: Plan, index: Int, age: Age) -> Bool {
   require 0 <= index < plan.walls.size
 
   plan.walls[index].month <= age
 }
 
 // The position of the next wall to be sealed, or of the last if they all are.
-pub fn next_wall(plan: Plan, age: Month) -> Int {
+pub fn next_wall(plan: Plan, age: Age) -> Int {
   claim 0 <= result < plan.walls.size
   claim plan.walls[result].month > age or result == plan.walls.size - 1
   claim every earlier in 0..result { plan.walls[earlier].month <= age }
@@ -22,7 +27,7 @@ pub fn next_wall(plan: Plan, age: Month) -> Int {
 }
 
 // The first and last month that a wall can be moved to. A sealed one has only its own.
-pub fn leeway(plan: Plan, index: Int, age: Month) -> (Int, Int) {
+pub fn leeway(plan: Plan, index: Int, age: Age) -> (Int, Int) {
   require 0 <= index < plan.walls.size
 
   if is_sealed(plan, index, age) { return (plan.walls[index].month, plan.walls[index].month) }
@@ -32,7 +37,7 @@ pub fn leeway(plan: Plan, index: Int, age: Month) -> (Int, Int) {
 
 // The month for a new wall behind this one: halfway through its chamber, or else next month if
 // that has been lived.
-pub fn split_point(plan: Plan, index: Int, age: Month) -> Month? {
+pub fn split_point(plan: Plan, index: Int, age: Age) -> Month? {
   require 0 <= index < plan.walls.size
 
   month = max(try plan.split_point(index), age + 1)
@@ -40,14 +45,14 @@ pub fn split_point(plan: Plan, index: Int, age: Month) -> Month? {
 }
 
 // Two plans have the same coil, and the same walls up to an age.
-pub spec fn share_past(one: Plan, other: Plan, age: Month) -> Bool {
+pub spec fn share_past(one: Plan, other: Plan, age: Age) -> Bool {
   one.coil == other.coil
     and (every wall in one.walls { wall.month > age or other.walls.has(wall) })
     and (every wall in other.walls { wall.month > age or one.walls.has(wall) })
 }
 
 // The edit has been made to the wall at `index`, as far as there was room, and to no other.
-spec fn edits_only(change: Edit, index: Int, age: Month, before: Plan, after: Plan) -> Bool {
+spec fn edits_only(change: Edit, index: Int, age: Age, before: Plan, after: Plan) -> Bool {
   require 0 <= index < before.walls.size
 
   (behind, wall, ahead) = (before.walls[..index], before.walls[index], before.walls[index + 1..])
@@ -66,8 +71,8 @@ spec fn edits_only(change: Edit, index: Int, age: Month, before: Plan, after: Pl
   }
 }
 
-// Gives the plan back as it was if the wall is sealed, or if Plan would refuse the edit too.
-pub fn revise(plan: Plan, index: Int, age: Month, change: Edit) -> Plan {
+// Gives the plan back as it was if the wall is sealed, or if there's no room for the edit.
+pub fn revise(plan: Plan, index: Int, age: Age, change: Edit) -> Plan {
   require 0 <= index < plan.walls.size
   claim share_past(plan, result, age)
   claim if plan.walls[index].month <= age {

@@ -19,6 +19,14 @@ test "a wall can be changed until the month in which it's sealed" {
   for age in [85, 86, 144] { expect revise(reef(), 10, age, change) == reef() }
 }
 
+test "before its life begins, a wall has all the room that its plan gives it" (sketch: Sketch) {
+  plan = sketch.plan()
+  for index in 0..plan.walls.size {
+    expect leeway(plan, index, before_life) == plan.leeway(index)
+    expect split_point(plan, index, before_life) == plan.split_point(index)
+  }
+}
+
 test "a wall moves no earlier than next month, and stops short of its neighbors" {
   expect leeway(reef(), 10, 80) == (81, 95) and leeway(reef(), 11, 80) == (86, 107)
   expect leeway(reef(), 10, 85) == (85, 85)
@@ -42,7 +50,7 @@ test "a plan still has from 2 to 48 walls" {
 test "after any edits, the animal has lived just the same months" (
   sketch: Sketch,
   sea: Sea,
-  age: Month,
+  age: Age,
   edits: List<(u8, Edit)>,
 ) {
   set_time_limit(120s)

@@ -25,25 +25,20 @@ pub fn select(index: Int) {
   @chosen = index
 }
 
-pub fn slide(change: Edit) {
+pub fn revise(change: Edit) {
   // The controls stay at this position, which is also where an added wall goes.
   @chosen = @selected
   @draft = revision.revise(@plan, @selected, playback.month, change)
 }
 
-pub fn press(change: Edit) {
-  slide(change)
-  settle()
-}
-
 pub fn settle() {
   revised = @draft.take() else return
   if revised == playback.life.plan or not playback.allows_change() { return }
-  workshop.revise(revised, @selected)
+  workshop.take_revision(revised, @selected)
   playback.grow()
 }
 
-pub fn cancel_touch() { @draft = none }
+pub fn cancel() { @draft = none }
 
 // This has to come before the age or the scene changes, since a draft is only right for its age.
 pub fn leave() {

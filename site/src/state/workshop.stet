@@ -6,6 +6,7 @@ import ../rules/age { Month }
 import ../rules/coil { Coil }
 import ../rules/notebook { Move, Notebook }
 import ../rules/plan { Plan, Thickness, WallCount }
+import ../rules/revision { Edit, before_life }
 import ../rules/salvage { Salvage }
 import ../rules/sea { Sea }
 import ../rules/trail { Trail }
@@ -26,14 +27,17 @@ live notebook = storage.slot(
 )
 
 pub var sea: Sea = @notebook.value.sea
-pub var plan: Plan = @notebook.value.entry(@sea).plan
 pub var trail = Trail(@notebook.value.entry(@sea))
-var chosen = @plan.walls.size - 2
-
 live settled = @trail.plan()
 
 // A reload brings back the plan as it was last settled.
 tested claim @settled == @notebook.value.entry(@sea).plan
+
+// The settled plan with the edits of a gesture that hasn't ended.
+var draft: Plan? = none
+pub live plan: Plan = @draft else @settled
+
+var chosen = @plan.walls.size - 2
 
 // The pointer that has hold of the selected wall.
 var holder: Grip? = none
@@ -44,35 +48,42 @@ pub live selected = @chosen.clamp(0, @plan.walls.size - 1)
 pub live wall = @plan.walls[@selected]
 
 pub fn select(index: Int) { @chosen = index }
-pub fn set_coil(coil: Coil) { @plan.coil = coil }
-pub fn move_wall(month: Int) { @plan.move_wall(@selected, month) }
-pub fn set_thickness(thickness: Thickness) { @plan.set_thickness(@selected, thickness) }
-pub fn grade(inner: Thickness, outer: Thickness) { @plan.grade(inner, outer) }
+
+pub fn revise(change: Edit) {
+  // An added wall takes the selected one's position.
+  if change == :add { @chosen = @selected }
+  @draft = revision.revise(@plan, @selected, before_life, change)
+}
+
+pub fn set_coil(coil: Coil) { change_draft(it => it.coil = coil) }
+pub fn grade(inner: Thickness, outer: Thickness) { change_draft(it => it.grade(inner, outer)) }
 
 pub fn lay_out(count: WallCount, inner: Thickness, outer: Thickness) {
-  @plan = Plan(@plan.coil, count, inner, outer)
+  @draft = Plan(@plan.coil, count, inner, outer)
+}
+
+fn change_draft(change: fn(edit Plan)) {
+  var changed = @plan
+  change(edit changed)
+  @draft = changed
 }
 
 // Returns false if there's no room for it.
-pub fn add_wall(month: Month) -> Bool {
-  @chosen = @plan.add_wall(month) else return false
+fn add_wall(month: Month) -> Bool {
+  var changed = @plan
+  @chosen = changed.add_wall(month) else return false
+  @draft = changed
   true
-}
-
-pub fn remove_wall() {
-  @plan.remove_wall(@selected)
-  settle()
 }
 
 pub fn adopt(other: Plan) {
   settle()
-  @plan = other
-  settle(is_adopted: true)
+  if @trail.advance(other, true) is some(move) { save(move) }
 }
 
 // Takes a change that was made to one wall in another scene, as if it had been made here.
-pub fn revise(revised: Plan, index: Int) {
-  @plan = revised
+pub fn take_revision(revised: Plan, index: Int) {
+  @draft = revised
   select(index)
   settle()
 }
@@ -117,18 +128,20 @@ pub fn release(event: PointerEvent) {
 
 // Takes back a drag, and leaves its wall selected.
 pub fn abandon() {
-  if @holder.take() is not none { @plan = @settled }
+  if @holder.take() is not none { @draft = none }
 }
 
-// Takes back all that a touch did before the browser claimed it, usually to scroll.
-pub fn cancel_touch() {
+// Takes back all of a gesture that wasn't meant for Plan, such as a touch that the browser has
+// claimed for scrolling, or the second half of a double click.
+pub fn cancel() {
   if @holder.take() is some(grip) { @chosen = grip.chosen_before }
-  @plan = @settled
+  @draft = none
 }
 
-pub fn settle(is_adopted: Bool = false) {
+pub fn settle() {
   @holder = none
-  if @trail.advance(@plan, is_adopted) is some(move) { save(move) }
+  changed = @draft.take() else return
+  if @trail.advance(changed, false) is some(move) { save(move) }
 }
 
 pub fn undo() {
@@ -150,15 +163,14 @@ pub fn choose_sea(next: Sea) {
 }
 
 fn save(move: Move) {
-  @plan = @settled
-  (home, latest) = (@sea, @plan)
+  (home, latest) = (@sea, @settled)
   @notebook.change(it => it.keep(home, latest, move))
 }
 
 fn load() {
   @holder = none
+  @draft = none
   @trail = Trail(@notebook.value.entry(@sea))
-  @plan = @settled
 }
 
 fn follow_other_tab() {

@@ -1,24 +1,21 @@
 // Controls that more than one scene uses.
 import icons { Icon }
 import ../rules/age { age_text }
-import ../rules/plan { Plan, Thickness, fewest_walls, thickest, thinnest }
+import ../rules/plan { Plan, fewest_walls, thickest, thinnest }
+import ../rules/revision { Age, Edit }
 import ../rules/sea { Sea }
 
-// The controls for the wall at `index`. `has_room` says whether another could go behind it. A wall
-// that `is_sealed` can still be stepped past, which it can't if the whole thing `is_disabled`.
+// The controls for the wall at `index`. A wall that's sealed by `age` can still be stepped past,
+// which it can't if the whole thing `is_disabled`. A gesture is any number of `on.revise`, and ends
+// as a Slider's does.
 pub view WallControls(
   plan: Plan,
   sea: Sea,
   index: Int,
-  leeway: (Int, Int),
-  has_room: Bool,
-  is_sealed: Bool = false,
+  age: Age,
   is_disabled: Bool = false,
   on.select: Int,
-  on.move: Int,
-  on.thicken: Thickness,
-  on.add,
-  on.remove,
+  on.revise: Edit,
   on.settle,
   on.cancel,
 ) {
@@ -26,7 +23,14 @@ pub view WallControls(
   live wall = plan.walls[index]
   live needed = sea.deepest_from(@wall.month)
   live millimeters = @wall.millimeters(plan.coil)
-  live is_fixed = is_sealed or is_disabled
+  live leeway = revision.leeway(plan, index, age)
+  live has_room = revision.split_point(plan, index, age) is not none
+  live is_fixed = is_disabled or revision.is_sealed(plan, index, age)
+
+  fn press(change: Edit) {
+    on.revise(change)
+    on.settle()
+  }
 
   <section class="one-wall">
     <header>
@@ -47,15 +51,15 @@ pub view WallControls(
       </Tool>
       <Tool
         label="Add a wall behind this one"
-        disabled={@is_fixed or not has_room}
-        on.click={on.add()}
+        disabled={@is_fixed or not @has_room}
+        on.click={press(:add)}
       >
         <Icon name={icons.plus}/>
       </Tool>
       <Tool
         label="Remove this wall"
         disabled={@is_fixed or @count == fewest_walls}
-        on.click={on.remove()}
+        on.click={press(:remove)}
       >
         <Icon name={icons.trash_2}/>
       </Tool>
@@ -63,12 +67,12 @@ pub view WallControls(
     <Slider
       label="Sealed at"
       reading={age_text(@wall.month)}
-      low={leeway.0}
-      high={leeway.1}
+      low={@leeway.0}
+      high={@leeway.1}
       level={@wall.month}
       is_disabled={@is_fixed}
-      key={leeway}
-      on.slide={on.move(value)}
+      key={@leeway}
+      on.slide={on.revise(:move(value))}
       on.settle={on.settle()}
       on.cancel={on.cancel()}
     />
@@ -79,7 +83,7 @@ pub view WallControls(
       high={thickest}
       level={@wall.thickness}
       is_disabled={@is_fixed}
-      on.slide={on.thicken(value)}
+      on.slide={on.revise(:thicken(value))}
       on.settle={on.settle()}
       on.cancel={on.cancel()}
     />

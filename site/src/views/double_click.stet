@@ -51,5 +51,5 @@ fn drop_if_stray(event: Event) {
   event.stop_propagation()
 
   // A pointerdown has no count and has already been heard, so Plan may have taken hold of a wall.
-  workshop.cancel_touch()
+  workshop.cancel()
 }

@@ -81,29 +81,23 @@ pub view LifePanel() {
 
 view PausedWall() {
   (plan, index, age) = (paused_wall.plan, paused_wall.selected, playback.month)
-  is_sealed = revision.is_sealed(plan, index, age)
 
   <div class="paused-wall">
     <WallControls
       plan={plan}
       sea={playback.life.sea}
       index={index}
-      leeway={revision.leeway(plan, index, age)}
-      has_room={revision.split_point(plan, index, age) is not none}
-      is_sealed={is_sealed}
+      age={age}
       is_disabled={playback.is_playing}
       on.select={paused_wall.select(value)}
-      on.move={paused_wall.slide(:move(value))}
-      on.thicken={paused_wall.slide(:thicken(value))}
-      on.add={paused_wall.press(:add)}
-      on.remove={paused_wall.press(:remove)}
+      on.revise={paused_wall.revise(value)}
       on.settle={paused_wall.settle()}
-      on.cancel={paused_wall.cancel_touch()}
+      on.cancel={paused_wall.cancel()}
     />
     <p class="note">
       if playback.is_playing {
         "Pause to change a wall."
-      } else if is_sealed {
+      } else if revision.is_sealed(plan, index, age) {
         "It's sealed. To change it, go back in time or to Plan."
       } else {
         "A wall can only go in a month that's still to come."

@@ -45,7 +45,7 @@ fn watch_fingers(canvas: HTMLCanvasElement) {
   canvas.on_touchmove(event => if workshop.is_holding { event.prevent_default() }, passive: false)
   window.on_touchstart(event => {
     is_here = event.touches.any(finger => finger.target == canvas)
-    if is_here and event.touches.size > 1 { workshop.cancel_touch() }
+    if is_here and event.touches.size > 1 { workshop.cancel() }
   })
 }
 
@@ -77,8 +77,8 @@ pub view PlanChart() {
     @may_be_tap = false
     lane = plan_lane(at(event.width, event.height))
     thickness = lane.value_at(event.y + @offset.y) / F64(meters_per_thickness)
-    workshop.move_wall(nearest_month(time_at(event.x + @offset.x, event.width)))
-    workshop.set_thickness(thickness.round().to_int_clamped(thinnest, thickest))
+    workshop.revise(:move(nearest_month(time_at(event.x + @offset.x, event.width))))
+    workshop.revise(:thicken(thickness.round().to_int_clamped(thinnest, thickest)))
   }
 
   <figure class="chart">
@@ -106,7 +106,7 @@ pub view PlanChart() {
       on.pointermove={drag(event)}
       on.pointerup={workshop.release(event)}
       on.mousedown={tap(event)}
-      on.pointercancel={workshop.cancel_touch()}
+      on.pointercancel={workshop.cancel()}
     ></canvas>
   </figure>
 }

@@ -1,6 +1,7 @@
 // The controls for planning a shell.
 import ../rules/coil { Coil, Tightness, Widening }
 import ../rules/plan { fewest_walls, most_walls, thickest, thinnest }
+import ../rules/revision { before_life }
 import ../rules/sea { Sea }
 import ../state/workshop
 import ./controls { Slider, WallControls }
@@ -93,21 +94,15 @@ view LayoutControls() {
 }
 
 view SelectedWall() {
-  live split_point = workshop.plan.split_point(workshop.selected)
-
   <WallControls
     plan={workshop.plan}
     sea={workshop.sea}
     index={workshop.selected}
-    leeway={workshop.plan.leeway(workshop.selected)}
-    has_room={@split_point is not none}
+    age={before_life}
     on.select={workshop.select(value)}
-    on.move={workshop.move_wall(value)}
-    on.thicken={workshop.set_thickness(value)}
-    on.add={if @split_point is some(month) and workshop.add_wall(month) { workshop.settle() }}
-    on.remove={workshop.remove_wall()}
+    on.revise={workshop.revise(value)}
     on.settle={workshop.settle()}
-    on.cancel={workshop.cancel_touch()}
+    on.cancel={workshop.cancel()}
   />
 }
 
@@ -120,6 +115,6 @@ view PlanSlider(label: Str, reading: Str, low: Int, high: Int, level: Int, on.sl
     level={level}
     on.slide={on.slide(value)}
     on.settle={workshop.settle()}
-    on.cancel={workshop.cancel_touch()}
+    on.cancel={workshop.cancel()}
   />
 }

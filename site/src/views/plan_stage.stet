@@ -74,7 +74,7 @@ fn press(event: PointerEvent) {
 fn drag(event: PointerEvent) {
   (earliest, latest) = workshop.plan.leeway(workshop.selected)
   camera = plan_camera(workshop.plan.coil, at(event.width, event.height))
-  workshop.move_wall(month_under(camera, earliest, latest, event))
+  workshop.revise(:move(month_under(camera, earliest, latest, event)))
 }
 
 pub view PlanStage() {
@@ -95,7 +95,7 @@ pub view PlanStage() {
         }
       }
       on.pointerup={workshop.release(event)}
-      on.pointercancel={workshop.cancel_touch()}
+      on.pointercancel={workshop.cancel()}
       on.pointerleave={@hovered = none}
     ></canvas>
     <PlanTools/>
