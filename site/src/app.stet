@@ -3,6 +3,7 @@ import widgets/tabs
 import widgets/toasts
 import widgets/tooltips
 import ./draw/paint { CanvasLettering, Lettering }
+import ./state/grip
 import ./state/playback { Scene }
 import ./state/workshop
 import ./views/cutaway_scene { CutawayStage, ReportPanel }
@@ -31,7 +32,7 @@ fn hear_key(event: KeyEvent) {
   match shortcut {
     :undo => workshop.undo()
     :redo => workshop.redo()
-    :cancel => workshop.abandon()
+    :cancel => grip.abandon()
   }
 }
 

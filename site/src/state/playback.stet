@@ -5,6 +5,7 @@ import ../rules/life { Life }
 import ../rules/report { Finding }
 import ../rules/sightings { Sightings }
 import ./paused_wall
+import ./saved_plans
 import ./workshop
 
 pub table Scene | label: Str {
@@ -70,7 +71,7 @@ pub fn grow() {
 
 // Whether a change to this life's plan may be saved as its sea's. If not, the person is told why.
 pub fn allows_change() -> Bool {
-  if workshop.is_current(@life.sea, @life.plan) { return true }
+  if saved_plans.is_current(@life.sea, @life.plan) { return true }
   tell_of_other_tab()
   false
 }

@@ -4,9 +4,9 @@ import ../draw/chart { time_at }
 import ../draw/life_chart { draw_life_chart }
 import ../draw/paint { Pen, at }
 import ../rules/age { nearest_month }
+import ../rules/pointing { click_slack }
 import ../rules/vector { Vector }
 import ../state/playback
-import ../state/workshop { click_slack }
 
 fn draw(pen: Pen, size: Vector, _clock: F64) {
   draw_life_chart(pen, size, playback.life, playback.earlier, playback.month)

@@ -4,9 +4,11 @@ import ../draw/chart { draw_past_troubles, draw_plan_chart, plan_lane, time_at }
 import ../draw/paint { Pen, at }
 import ../rules/age { nearest_month }
 import ../rules/plan { meters_per_thickness, thickest, thinnest }
+import ../rules/pointing { Target }
 import ../rules/vector { Vector }
+import ../state/grip
 import ../state/playback
-import ../state/workshop { Target }
+import ../state/workshop
 
 const grab_distance = 9.0
 
@@ -42,7 +44,7 @@ fn end_under(event: PointerEvent) -> Target? {
 // The page stays still while a finger has hold of a wall. A second finger, wherever it lands, makes
 // it a pinch.
 fn watch_fingers(canvas: HTMLCanvasElement) {
-  canvas.on_touchmove(event => if workshop.is_holding { event.prevent_default() }, passive: false)
+  canvas.on_touchmove(event => if grip.is_holding { event.prevent_default() }, passive: false)
   window.on_touchstart(event => {
     is_here = event.touches.any(finger => finger.target == canvas)
     if is_here and event.touches.size > 1 { workshop.cancel() }
@@ -61,19 +63,19 @@ pub view PlanChart() {
     is_finger = event.touch or event.pen
     @may_be_tap = is_finger
     target = (if is_finger { end_under(event) } else { target_under(event) }) else return
-    if workshop.grab(target, event) { @offset = offset_to_end(event) }
+    if grip.grab(target, event) { @offset = offset_to_end(event) }
   }
 
   // The browser follows a tap with a mousedown, and never a swipe or a pinch.
   fn tap(event: PointerEvent) {
-    if @may_be_tap and target_under(event) is some(target) and workshop.grab(target, event) {
+    if @may_be_tap and target_under(event) is some(target) and grip.grab(target, event) {
       workshop.settle()
     }
   }
 
   fn drag(event: PointerEvent) {
     @is_over_wall = target_under(event) is some(:wall(_))
-    if not workshop.track(event) { return }
+    if not grip.track(event) { return }
     @may_be_tap = false
     lane = plan_lane(at(event.width, event.height))
     thickness = lane.value_at(event.y + @offset.y) / F64(meters_per_thickness)
@@ -104,7 +106,7 @@ pub view PlanChart() {
       }
       on.pointerdown={press(event)}
       on.pointermove={drag(event)}
-      on.pointerup={workshop.release(event)}
+      on.pointerup={grip.release(event)}
       on.mousedown={tap(event)}
       on.pointercancel={workshop.cancel()}
     ></canvas>

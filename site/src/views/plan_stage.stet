@@ -10,9 +10,12 @@ import ../rules/age { Month, first_month, last_month }
 import ../rules/coil { adult_turns }
 import ../rules/examples { first_draft, worked_example }
 import ../rules/plan { Plan, most_walls }
+import ../rules/pointing { Target }
 import ../rules/shell { planned_chambers }
 import ../rules/vector { Vector }
-import ../state/workshop { Target }
+import ../state/grip
+import ../state/saved_plans
+import ../state/workshop
 import ./controls { Tool }
 
 const grab_distance = 9.0
@@ -68,7 +71,7 @@ fn target_under(plan: Plan, event: PointerEvent) -> Target? {
 
 fn press(event: PointerEvent) {
   target = target_under(workshop.plan, event) else return
-  if workshop.grab(target, event) { @hovered = :wall(workshop.selected) }
+  if grip.grab(target, event) { @hovered = :wall(workshop.selected) }
 }
 
 fn drag(event: PointerEvent) {
@@ -88,13 +91,9 @@ pub view PlanStage() {
       on.mount={await paint.animate(element, draw_plan)}
       on.pointerdown={press(event)}
       on.pointermove={
-        if workshop.track(event) {
-          drag(event)
-        } else {
-          @hovered = target_under(workshop.plan, event)
-        }
+        if grip.track(event) { drag(event) } else { @hovered = target_under(workshop.plan, event) }
       }
-      on.pointerup={workshop.release(event)}
+      on.pointerup={grip.release(event)}
       on.pointercancel={workshop.cancel()}
       on.pointerleave={@hovered = none}
     ></canvas>
@@ -112,10 +111,10 @@ pub view PlanStage() {
 
 view PlanTools() {
   <div class="corner top-left">
-    <Tool label="Undo" disabled={not workshop.trail.can_undo()} on.click={workshop.undo()}>
+    <Tool label="Undo" disabled={not saved_plans.trail.can_undo()} on.click={workshop.undo()}>
       <Icon name={icons.undo_2}/>
     </Tool>
-    <Tool label="Redo" disabled={not workshop.trail.can_redo()} on.click={workshop.redo()}>
+    <Tool label="Redo" disabled={not saved_plans.trail.can_redo()} on.click={workshop.redo()}>
       <Icon name={icons.redo_2}/>
     </Tool>
   </div>
