@@ -8,8 +8,9 @@ import ./sea { Sea }
 // The seas in `lost` are back at their first drafts.
 pub data Salvage { notebook: Notebook, lost: List<Sea> = [] }
 
-// What can be read of one entry. Its plan is taken not to be revisited, so that Undo will keep it.
-data Scrap { sea: Sea?, plan: Plan?, set_aside: List<Plan> }
+// What can be read of one entry. Its plan is taken never to have been kept, so that Undo will keep
+// it.
+data Scrap { sea: Sea?, plan: Plan?, kept: List<Plan> }
 
 // Returns none if nothing can be read.
 pub fn Salvage.of(text: Str) -> Salvage? {
@@ -25,11 +26,11 @@ pub fn Salvage.of(text: Str) -> Salvage? {
 }
 
 fn read_scrap(entry: json.Node) -> Scrap {
-  earlier = entry.at("set_aside").as_list() else json.no_items
+  kept = entry.at("set_aside").as_list() else json.no_items
   Scrap {
     sea: decode<Sea>(entry.at("sea")),
     plan: decode<Plan>(entry.at("plan")),
-    set_aside: earlier.filter_map(node => decode<Plan>(node)),
+    kept: kept.filter_map(node => decode<Plan>(node)),
   }
 }
 
@@ -51,8 +52,8 @@ fn find_scrap(text: Str, sea: Sea) -> Scrap? {
   for other in Sea.all { entry = entry.cut_text(heading(other)).0 }
 
   // Its closing brackets come off, so that they can't finish a plan that was cut short.
-  (own, earlier) = entry.trim_suffix("}]}").trim_suffix("},").cut_text(`"set_aside":`)
-  Scrap { sea, plan: plans_in(own).first(), set_aside: plans_in(earlier else "") }
+  (own, kept) = entry.trim_suffix("}]}").trim_suffix("},").cut_text(`"set_aside":`)
+  Scrap { sea, plan: plans_in(own).first(), kept: plans_in(kept else "") }
 }
 
 fn plans_in(text: Str) -> List<Plan> {
@@ -69,7 +70,7 @@ fn assemble(chosen: Sea?, scraps: [Scrap], is_every_entry: Bool) -> Salvage? {
   for sea in Sea.all {
     if scraps.first_where(it => it.sea == sea) is some(scrap) {
       plan = scrap.plan else first_draft(sea)
-      salvage.notebook.entries.push(Entry { sea, plan, set_aside: scrap.set_aside })
+      salvage.notebook.entries.push(Entry { sea, plan, kept: scrap.kept })
       if scrap.plan is none { salvage.lost.push(sea) }
     } else if not is_every_entry {
       salvage.lost.push(sea)

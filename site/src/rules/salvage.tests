@@ -1,16 +1,22 @@
 import ./coil { Coil }
 import ./examples { first_draft }
-import ./notebook { Entry, Move }
+import ./notebook { Entry, Move, MoveKind }
 import ./plan { Plan }
 import ./sketches { Sketch }
 
-test "whatever the page saves opens as it was" (sea: Sea, saves: List<(Sea, Sketch, Move)>) {
+test "whatever the page saves opens as it was" (
+  sea: Sea,
+  saves: List<(Sea, Sketch, MoveKind, Bool)>,
+) {
   var notebook = Notebook { sea }
-  for (home, sketch, move) in saves { notebook.keep(home, sketch.plan(), move) }
+  for (home, sketch, kind, was_kept) in saves {
+    notebook.record(home, Move { kind, plan: sketch.plan(), was_kept })
+  }
+
   expect Salvage.of(json.encode(notebook)) == Salvage { notebook }
 }
 
-// A sea's own plan is its number 0, and the others are its earlier plans.
+// A sea's own plan is its number 0, and the others are its kept plans.
 type Number = Int where 0 <= it <= 3
 
 fn numbered(sea: Sea, number: Number) -> Plan {
@@ -21,7 +27,7 @@ fn full_notebook() -> Notebook {
   entries = Sea.all.map(sea => Entry {
     sea,
     plan: numbered(sea, 0),
-    set_aside: [numbered(sea, 1), numbered(sea, 2), numbered(sea, 3)],
+    kept: [numbered(sea, 1), numbered(sea, 2), numbered(sea, 3)],
   })
 
   Notebook { sea: :ancient, entries }
@@ -35,7 +41,7 @@ fn expect_one_loss(sea: Sea, number: Number, junk: Str) {
     expected.notebook.entries[Int(sea)].plan = first_draft(sea)
     expected.lost = [sea]
   } else {
-    _ = expected.notebook.entries[Int(sea)].set_aside.remove(number - 1)
+    _ = expected.notebook.entries[Int(sea)].kept.remove(number - 1)
   }
 
   expect Salvage.of(text) == expected
@@ -96,7 +102,7 @@ test "an entry whose sea can't be read costs the others nothing" {
   expect salvage.lost == [:twilight]
   for saved in full_notebook().entries[..2] {
     entry = salvage.notebook.entry(saved.sea)
-    expect entry.plan == saved.plan and entry.set_aside[..3] == saved.set_aside
+    expect entry.plan == saved.plan and entry.kept[..3] == saved.kept
   }
 }
 
@@ -112,7 +118,7 @@ test "wherever the text is cut off, each sea has its own plan or is named as los
   }
 }
 
-test "a notebook from before plans were set aside still opens, whole or damaged" {
+test "a notebook from before plans were kept still opens, whole or damaged" {
   entries = Sea.all.map(sea => Entry { sea, plan: numbered(sea, 0) })
   text = json.encode(Notebook { entries }).replace(`,"set_aside":[],"is_revisited":false`, "")
   expect Salvage.of(text) == Salvage { notebook: Notebook { entries } }
@@ -120,7 +126,7 @@ test "a notebook from before plans were set aside still opens, whole or damaged"
   expect damaged.notebook.entries[..2] == entries[..2] and damaged.lost == [:twilight]
 }
 
-test "a notebook from before plans were marked as revisited still opens" {
+test "a notebook from before a plan said whether it was kept still opens" {
   text = json.encode(full_notebook()).replace(`,"is_revisited":false`, "")
   expect not text.contains("revisited")
   expect Salvage.of(text) == Salvage { notebook: full_notebook() }

@@ -50,12 +50,12 @@ fn Model.go_on(edit self, number: Int, is_small: Bool) {
   @position += 1
 }
 
-// Does what the workshop does for a press.
+// Does what state/saved_plans.stet does for a press.
 fn press_in_tab(edit notebook: Notebook, edit trail: Trail, press: Press, fresh: Int) {
   move = match press {
-    :change => trail.advance(numbered(fresh), false)
-    :link => trail.advance(numbered(fresh), true)
-    :start_over => trail.advance(numbered(0), true)
+    :change => trail.change(numbered(fresh))
+    :link => trail.replace(numbered(fresh))
+    :start_over => trail.replace(numbered(0))
     :undo => trail.undo()
     :redo => trail.redo()
     :reload => {
@@ -64,7 +64,7 @@ fn press_in_tab(edit notebook: Notebook, edit trail: Trail, press: Press, fresh:
     }
   }
 
-  if move is some(made) { notebook.keep(:reef, trail.plan(), made) }
+  if move is some(made) { notebook.record(:reef, made) }
 }
 
 // Each round of presses is repeated, so that a few of them can pass the limit of 50.
@@ -82,7 +82,7 @@ fn expect_as_model(rounds: [(List<Press>, Int)]) {
 
     entry = notebook.entry(:reef)
     expect entry.plan == numbered(model.shown()) and trail.plan() == entry.plan
-    expect entry.set_aside == model.kept().map(numbered)
+    expect entry.kept == model.kept().map(numbered)
     expect trail.can_undo() == (model.position > 0)
     expect trail.can_redo() == (model.position < model.steps.size - 1)
   }

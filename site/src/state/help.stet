@@ -30,7 +30,7 @@ pub action ask() {
 // Makes an offer the plan, and shows its cutaway. Returns false if it's refused.
 pub fn accept(offer: Offer) -> Bool {
   if not playback.allows_change() { return false }
-  workshop.adopt(offer.plan)
+  workshop.replace_plan(offer.plan)
   playback.show_new_cutaway()
   true
 }

@@ -28,8 +28,8 @@ tested claim @plan == @notebook.value.entry(@sea).plan
 
 task open_notebook { tell_of_losses(notebook_key) }
 
-pub fn change_plan(next: Plan) { save(@trail.advance(next, false)) }
-pub fn adopt(next: Plan) { save(@trail.advance(next, true)) }
+pub fn change_plan(next: Plan) { save(@trail.change(next)) }
+pub fn replace_plan(next: Plan) { save(@trail.replace(next)) }
 pub fn undo() { save(@trail.undo()) }
 pub fn redo() { save(@trail.redo()) }
 
@@ -48,8 +48,8 @@ pub fn is_current(home: Sea, expected: Plan) -> Bool {
 
 fn save(made: Move?) {
   move = made else return
-  (home, latest) = (@sea, @plan)
-  @notebook.change(it => it.keep(home, latest, move))
+  home = @sea
+  @notebook.change(it => it.record(home, move))
 }
 
 fn load() { @trail = Trail(@notebook.value.entry(@sea)) }

@@ -38,7 +38,7 @@ task open_link {
   if unpack(text) is some(parcel) {
     workshop.choose_sea(parcel.sea)
     if parcel.plan == workshop.plan { return }
-    workshop.adopt(parcel.plan)
+    workshop.replace_plan(parcel.plan)
     toasts.show("This plan came from a link. Undo brings back your own.")
   } else {
     toasts.show("That link doesn't hold a whole plan.", kind: :error)

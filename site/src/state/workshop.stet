@@ -74,9 +74,9 @@ pub fn take_revision(revised: Plan, index: Int) {
   settle()
 }
 
-pub fn adopt(other: Plan) {
+pub fn replace_plan(other: Plan) {
   settle()
-  saved_plans.adopt(other)
+  saved_plans.replace_plan(other)
 }
 
 pub fn undo() {

@@ -329,10 +329,10 @@ fn widenings(tab: BrowserTab) -> List<Text> {
   })
 }
 
-// Twilight deep's plan is damaged, and so is the second of its three earlier plans.
+// Twilight deep's plan is damaged, and so is the second of its three kept plans.
 fn damaged_notebook() -> Text {
-  earlier = [21, 99, 23].map(plan_text).join(",")
-  entry = `{"sea":"twilight","plan":` + plan_text(99) + `,"set_aside":[` + earlier + `]}`
+  kept = [21, 99, 23].map(plan_text).join(",")
+  entry = `{"sea":"twilight","plan":` + plan_text(99) + `,"set_aside":[` + kept + `]}`
   `{"sea":"twilight","entries":[` + entry + `]}`
 }
 
@@ -344,7 +344,7 @@ fn open_with(saved: Str, address: Str = "/") -> BrowserTab {
   tab
 }
 
-test "Undo goes from a lost plan to the earlier ones that can be read" {
+test "Undo goes from a lost plan to the kept ones that can be read" {
   tab = open_with(damaged_notebook())
   expect tab.value("Widening") == "32" and tab.is_visible(twilight_notice)
   for widening in ["23", "21"] {

@@ -119,10 +119,10 @@ view PlanTools() {
     </Tool>
   </div>
   <div class="corner top-right">
-    <button class="ghost small" on.click={workshop.adopt(first_draft(workshop.sea))}>
+    <button class="ghost small" on.click={workshop.replace_plan(first_draft(workshop.sea))}>
       "Start over"
     </button>
-    <button class="ghost small" on.click={workshop.adopt(worked_example(workshop.sea))}>
+    <button class="ghost small" on.click={workshop.replace_plan(worked_example(workshop.sea))}>
       "Show one that works"
     </button>
   </div>
