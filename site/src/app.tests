@@ -1,22 +1,22 @@
-import test_tabs { BrowserTab, css, open_tab, wait }
+import test_tabs { BrowserTab, css, wait }
+import ./helpers { open_cutaway, open_plan }
 
 with test_tabs
 
 test "a shell is drawn in the middle of the canvas" {
-  tab = open_tab("/")
+  tab = open_plan()
   expect tab.color_at(css("#stage"), 400.0, 380.0).r > 150
 }
 
 test "the water is darker in a deeper sea" {
-  tab = open_tab("/")
+  tab = open_plan()
   expect tab.color_at(css("#stage"), 20.0, 80.0).g > 70
   tab.click("Twilight deep")
   expect tab.color_at(css("#stage"), 20.0, 80.0).g < 30
 }
 
 test "every scene fits a phone, and the shell stays in view while it's being changed" {
-  tab = open_tab("/")
-  tab.resize(360, 740)
+  tab = open_plan(window: (360, 740))
   for scene in ["Life", "Cutaway", "Plan"] {
     tab.click(scene)
     expect not tab.overflows_horizontally(css("html"))
@@ -28,7 +28,7 @@ test "every scene fits a phone, and the shell stays in view while it's being cha
 
 test "the most extreme plans can be lived through" {
   set_time_limit(120s)
-  tab = open_tab("/")
+  tab = open_plan()
   tab.set_frame_rate(4)
   (widening, tightness) = each(("20", "100"), ("45", "0"))
   count = each("2", "48")
@@ -45,7 +45,7 @@ test "the most extreme plans can be lived through" {
 
 test "random use doesn't break the page" {
   set_time_limit(120s)
-  tab = open_tab("/")
+  tab = open_plan()
   tab.set_frame_rate(4)
   tab.run_random_steps(60)
 }
@@ -59,9 +59,7 @@ fn swipe_up(tab: BrowserTab, target: Str, x: F64, y: F64) {
 }
 
 test "on a phone, scrolling down to the report doesn't leave the cutaway" {
-  tab = open_tab("/")
-  tab.resize(360, 740)
-  tab.click("Cutaway")
+  tab = open_cutaway(window: (360, 740))
   swipe_up(tab, css("#chart"), 200.0, 120.0)
   expect tab.texts(css("h2")) == ["A life that left its marks"]
 }
@@ -78,8 +76,7 @@ test "a swipe that scrolls the page does nothing else" {
     ("Cutaway", css("#stage"), 150.0, 120.0),
     ("Cutaway", css("#chart"), 100.0, 120.0),
   )
-  tab = open_tab("/")
-  tab.resize(360, 740)
+  tab = open_plan(window: (360, 740))
   tab.set_frame_rate(4)
   tab.click(scene)
   if scene == "Life" { tab.type("Age", "10") }

@@ -1,4 +1,4 @@
-import test_tabs { BrowserTab, css, open_tab, wait }
+import test_tabs { BrowserTab, css, open_blank_tab, wait }
 import ./draw/camera { plan_camera }
 import ./draw/paint { Lettering, Pen }
 import ./rules/coil { Coil }
@@ -6,6 +6,55 @@ import ./rules/plan { Wall }
 import ./rules/vector { Vector }
 
 pub const refusal = "Another tab has changed this sea's plan since this life was grown, so nothing was changed. Go to Plan to see it."
+
+// Opens a tab in Plan, and then chooses a sea and sets some sliders. It has one frame a second,
+// which makes steps quick, so a test that watches something move should set a rate of its own.
+pub fn open_plan(
+  sea: Str? = none,
+  sliders: [(Str, Int)] = [],
+  window: (Int, Int)? = none,
+  has_touch_screen: Bool = false,
+  saved: Str? = none,
+  address: Str = "/",
+) -> BrowserTab {
+  tab = open_blank_tab()
+  tab.set_frame_rate(1)
+  if has_touch_screen { tab.add_touch_screen() }
+  if window is some((width, height)) { tab.resize(width, height) }
+  if saved is some(text) { tab.store(:local, "notebook", text) }
+  tab.visit(address)
+  if sea is some(title) { tab.click(title) }
+  for (slider, value) in sliders { tab.type(slider, "{value}") }
+  tab
+}
+
+// The same, and then on to the life, paused in a month.
+pub fn open_life(month: Int, sea: Str? = none, sliders: [(Str, Int)] = []) -> BrowserTab {
+  tab = open_plan(sea: sea, sliders: sliders)
+  tab.click("Hatch it")
+  tab.type("Age", "{month}")
+  tab
+}
+
+// The same, and then on to the cutaway.
+pub fn open_cutaway(
+  sea: Str? = none,
+  sliders: [(Str, Int)] = [],
+  window: (Int, Int)? = none,
+) -> BrowserTab {
+  tab = open_plan(sea: sea, sliders: sliders, window: window)
+  tab.click("Cutaway")
+  tab
+}
+
+// The reef's first draft with 40 walls that are far too thin.
+pub fn open_crumbling_shell() -> BrowserTab {
+  open_cutaway(sliders: [
+    ("Innermost thickness", 10),
+    ("Outermost thickness", 10),
+    ("How many", 40),
+  ])
+}
 
 // A pixel of a canvas, written as it would be in CSS.
 pub fn color(tab: BrowserTab, canvas: Str, place: Vector) -> Text {
@@ -51,14 +100,6 @@ pub fn click_at(tab: BrowserTab, canvas: Str, place: Vector) {
   tab.pointer_up()
 }
 
-// Opens the first draft's life, paused in a month.
-pub fn open_at_month(month: Int) -> BrowserTab {
-  tab = open_tab("/")
-  tab.click("Hatch it")
-  tab.type("Age", "{month}")
-  tab
-}
-
 // Lays out 16 walls, of which no two have the same safe depth. They go from 250 m to 1000 m by 50,
 // and the last six are sealed in months 85, 96, 108, 119, 131 and 142.
 pub fn grade_walls(tab: BrowserTab) {
@@ -98,25 +139,6 @@ pub fn figures(tab: BrowserTab) -> List<Int> {
     summary = tab.texts(css(".finding.{trouble} h3")).first() else return 0
     summary.words().list().filter_map(word => word.to_int())[0]
   })
-}
-
-// Opens the cutaway of a sea's first draft, once some sliders have been set.
-pub fn open_cutaway(sea: Str, sliders: [(Str, Int)] = []) -> BrowserTab {
-  tab = open_tab("/")
-  tab.set_frame_rate(1)
-  tab.click(sea)
-  for (slider, value) in sliders { tab.type(slider, "{value}") }
-  tab.click("Cutaway")
-  tab
-}
-
-// The reef's first draft with 40 walls that are far too thin.
-pub fn open_crumbling_shell() -> BrowserTab {
-  open_cutaway("Reef slope", sliders: [
-    ("Innermost thickness", 10),
-    ("Outermost thickness", 10),
-    ("How many", 40),
-  ])
 }
 
 // Asks for offers, waits for them, and returns their titles.

@@ -1,5 +1,5 @@
-import test_tabs { open_tab }
-import ../helpers { canvas_size, color }
+import test_tabs
+import ../helpers { canvas_size, color, open_cutaway }
 import ../rules/age { Month }
 import ../rules/examples { first_draft }
 import ../rules/plan { Plan }
@@ -18,14 +18,15 @@ test "of many spells, the three longest get callouts" {
 test "on any coil and any screen, each trouble shows at each age that had it" with test_tabs {
   set_time_limit(120s)
   coil = Coil { widening: each(20, 45), tightness: each(0, 100) }
-  tab = open_tab("/")
-  tab.set_frame_rate(1)
-  tab.type("Widening", "{coil.widening}")
-  tab.type("Tightness", "{coil.tightness}")
-  tab.type("Innermost thickness", "2")
-  tab.type("Outermost thickness", "2")
-  tab.resize(each(1280, 360), 800)
-  tab.click("Cutaway")
+  tab = open_cutaway(
+    sliders: [
+      ("Widening", coil.widening),
+      ("Tightness", coil.tightness),
+      ("Innermost thickness", 2),
+      ("Outermost thickness", 2),
+    ],
+    window: (each(1280, 360), 800),
+  )
   camera = cutaway_camera(coil, canvas_size(tab, "#stage"))
   all = findings(Life(Plan(coil, 16, 2, 2), :reef))
   expect all.size == 3

@@ -1,6 +1,6 @@
-import test_tabs { BrowserTab, css, open_tab, wait }
+import test_tabs { BrowserTab, css, wait }
 import ../helpers {
-  FakeLettering, Writing, canvas_size, color, open_at_month, read_frame, texts_near,
+  FakeLettering, Writing, canvas_size, color, open_life, open_plan, read_frame, texts_near,
 }
 import ../rules/examples { worked_example }
 import ../rules/plan { Plan }
@@ -11,8 +11,7 @@ with test_tabs
 
 test "the animal is drawn at the tilt on its gauge, with its lift straight over its weight" {
   (sea, reading, degrees) = each((Sea.ancient, "37° up", 37.0), (Sea.twilight, "12° down", -12.0))
-  tab = open_tab("/")
-  tab.click(sea.title)
+  tab = open_plan(sea: sea.title)
   tab.click("Show one that works")
   tab.click("Hatch it")
   tab.type("Age", "140")
@@ -33,8 +32,7 @@ test "the animal is drawn at the tilt on its gauge, with its lift straight over 
 }
 
 test "the water lies in the newest chamber, and the food is drawn where the gauge says" {
-  tab = open_tab("/")
-  tab.click("Ancient sea")
+  tab = open_plan(sea: "Ancient sea")
   tab.click("Show one that works")
   tab.click("Hatch it")
   tab.type("Age", "140")
@@ -87,7 +85,7 @@ test "the centers, the depth and the gas go evenly from each month's to the next
 test "as it plays, weight and lift glide toward the next month's"
     with Lettering = FakeLettering {} {
   set_time_limit(120s)
-  tab = open_tab("/")
+  tab = open_plan()
   tab.set_frame_rate(10)
   tab.type("Innermost thickness", "8")
   tab.type("Outermost thickness", "8")
@@ -126,7 +124,7 @@ fn pose(tab: BrowserTab) -> (List<Writing>, List<Text>) {
 test "paused just short of a month, the animal is as at its age, and no change to a wall moves it"
     with Lettering = FakeLettering {} {
   set_time_limit(120s)
-  tab = open_at_month(84)
+  tab = open_life(84)
   at_seven = pose(tab)
   tab.type("Age", "83")
   tab.click("Slow")

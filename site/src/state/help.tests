@@ -1,12 +1,12 @@
-import test_tabs { css, open_tab }
-import ../helpers { ask, open_cutaway, refusal, shown_walls, take_offer }
+import test_tabs { css }
+import ../helpers { ask, open_cutaway, open_plan, refusal, shown_walls, take_offer }
 import ../rules/examples { first_draft }
 
 with test_tabs
 
 test "each offer that's taken shows its cutaway, and is one step for Undo" {
   set_time_limit(120s)
-  tab = open_cutaway("Reef slope")
+  tab = open_cutaway()
   take_offer(tab, 0)
   expect tab.texts(css("h3")) == ["Sank for 3 months", "Cracked 1 chamber"]
   expect tab.is_focused(css("#verdict"))
@@ -22,7 +22,7 @@ test "each offer that's taken shows its cutaway, and is one step for Undo" {
 
 test "an offer that's taken is saved" {
   set_time_limit(120s)
-  tab = open_cutaway("Ancient sea")
+  tab = open_cutaway(sea: "Ancient sea")
   take_offer(tab, 1)
   expect tab.texts(css("h3")) == ["Sank for 2 months", "Tipped from its food for 7 months"]
   tab.reload()
@@ -32,7 +32,7 @@ test "an offer that's taken is saved" {
 
 test "Undo brings back the plan that an offer replaced, even after a reload" {
   set_time_limit(120s)
-  tab = open_cutaway("Reef slope", sliders: [("Widening", 30)])
+  tab = open_cutaway(sliders: [("Widening", 30)])
   take_offer(tab, 0)
   tab.reload()
   expect tab.value("How many") == "19"
@@ -42,11 +42,10 @@ test "Undo brings back the plan that an offer replaced, even after a reload" {
 
 test "an offer is refused if another tab has changed the plan, before the asking or after" {
   set_time_limit(120s)
-  tab = open_cutaway("Reef slope")
+  tab = open_cutaway()
   asks_first = each(true, false)
   if asks_first { _ = ask(tab) }
-  other = open_tab("/")
-  other.set_frame_rate(1)
+  other = open_plan()
   other.type("Widening", "41")
   other.press("enter")
   other.close()
@@ -61,7 +60,7 @@ test "an offer is refused if another tab has changed the plan, before the asking
 
 test "an offer is refused even if this tab hasn't heard of the other's change" {
   set_time_limit(120s)
-  tab = open_cutaway("Reef slope", sliders: [("Widening", 29)])
+  tab = open_cutaway(sliders: [("Widening", 29)])
   saved = tab.stored(:local, "notebook") else panic("nothing is saved")
   tab.store(:local, "notebook", saved.replace(`"widening":29`, `"widening":41`), is_heard: false)
   take_offer(tab, 0)
@@ -72,8 +71,8 @@ test "an offer is refused even if this tab hasn't heard of the other's change" {
 
 test "another tab's work in another sea neither stops an offer nor is lost to it" {
   set_time_limit(120s)
-  tab = open_cutaway("Reef slope")
-  other = open_cutaway("Ancient sea", sliders: [("Widening", 41)])
+  tab = open_cutaway()
+  other = open_cutaway(sea: "Ancient sea", sliders: [("Widening", 41)])
   other.close()
   take_offer(tab, 0)
   tab.reload()
@@ -85,8 +84,7 @@ test "another tab's work in another sea neither stops an offer nor is lost to it
 
 test "an offer can be taken when the browser has no room to save" {
   set_time_limit(120s)
-  tab = open_tab("/")
-  tab.set_frame_rate(1)
+  tab = open_plan()
   tab.set_storage_full(true)
   tab.type("Widening", "30")
   tab.click("Cutaway")

@@ -1,5 +1,7 @@
-import test_tabs { BrowserTab, css, open_tab, wait }
-import ../helpers { ask, figures, is_paused_at, open_cutaway, refusal, shown_wall, shown_walls }
+import test_tabs { BrowserTab, css, wait }
+import ../helpers {
+  ask, figures, is_paused_at, open_cutaway, open_life, open_plan, refusal, shown_wall, shown_walls,
+}
 import ../rules/examples { first_draft }
 import ../rules/plan { Wall }
 
@@ -13,15 +15,6 @@ const changers: List<Text> = [
 ]
 
 const steppers: List<Text> = ["Previous wall", "Next wall"]
-
-fn pause_at(month: Int, sea: Str = "Reef slope") -> BrowserTab {
-  tab = open_tab("/")
-  tab.set_frame_rate(1)
-  tab.click(sea)
-  tab.click("Hatch it")
-  tab.type("Age", "{month}")
-  tab
-}
 
 fn gauges(tab: BrowserTab) -> List<Text> { tab.texts(css(".figure")) }
 
@@ -43,7 +36,7 @@ fn pull_thumb(tab: BrowserTab, label: Str, levels: [Int]) {
 
 test "a wall that's thickened before it's sealed holds, and Play goes on from the same age" {
   set_time_limit(120s)
-  tab = pause_at(36)
+  tab = open_life(36)
   expect shown_wall(tab) == "Wall 7 of 16, 3 yr 3 mo, safe to 350 m"
   expect tab.is_visible("Too thin: its food goes down to 520 m.")
   before = gauges(tab)
@@ -61,7 +54,7 @@ test "a wall that's thickened before it's sealed holds, and Play goes on from th
 
 test "a wall that's dragged sooner is sealed sooner, and the whole drag is one step for Undo" {
   set_time_limit(120s)
-  tab = pause_at(74)
+  tab = open_life(74)
   expect shown_wall(tab) == "Wall 11 of 16, 7 yr 1 mo, safe to 550 m"
   pull_thumb(tab, "Sealed at", [84, 83])
   tab.pointer_up()
@@ -81,7 +74,7 @@ test "a wall that's dragged sooner is sealed sooner, and the whole drag is one s
 
 test "a life with an added wall is set beside the last, and has offers of its own" {
   set_time_limit(120s)
-  tab = open_cutaway("Reef slope")
+  tab = open_cutaway()
   old_offers = ask(tab)
   tab.click("Sank at 7 yr")
   tab.type("Age", "74")
@@ -97,7 +90,7 @@ test "a life with an added wall is set beside the last, and has offers of its ow
 
 test "a wall can be removed before it's sealed" {
   set_time_limit(120s)
-  tab = pause_at(120)
+  tab = open_life(120)
   expect shown_wall(tab) == "Wall 15 of 16, 10 yr 11 mo, safe to 550 m"
   tab.click("Remove this wall")
   expect shown_wall(tab) == "Wall 15 of 15, 11 yr 10 mo, safe to 550 m"
@@ -107,7 +100,7 @@ test "a wall can be removed before it's sealed" {
 
 test "a change is saved to its own sea's plan, and touches only the chosen wall" {
   set_time_limit(120s)
-  tab = pause_at(42, sea: "Ancient sea")
+  tab = open_life(42, sea: "Ancient sea")
   expect tab.is_visible("Wall 11 of 24")
   tab.click("Next wall")
   tab.type("Thickness", "20")
@@ -121,7 +114,7 @@ test "a change is saved to its own sea's plan, and touches only the chosen wall"
 
 test "the controls are disabled while it plays, and pausing and looking change nothing" {
   set_time_limit(120s)
-  tab = pause_at(36)
+  tab = open_life(36)
   for _ in 0..2 { tab.click("Next wall") }
   expect tab.is_visible("Wall 9 of 16") and (changers + steppers).all(it => tab.is_enabled(it))
   tab.click("Play")
@@ -141,7 +134,7 @@ test "the controls are disabled while it plays, and pausing and looking change n
 test "a sealed wall can be looked at, but only changed from an age before it was sealed" {
   set_time_limit(120s)
   sealed_note = "It's sealed. To change it, go back in time or to Plan."
-  tab = pause_at(39)
+  tab = open_life(39)
   tab.click("Previous wall")
   expect shown_wall(tab) == "Wall 7 of 16, 3 yr 3 mo, safe to 350 m" and tab.is_visible(sealed_note)
   expect changers.all(it => tab.is_disabled(it)) and steppers.all(it => tab.is_enabled(it))
@@ -154,7 +147,7 @@ test "a sealed wall can be looked at, but only changed from an age before it was
 
 test "no wall is moved or added into a month that's been lived" {
   set_time_limit(120s)
-  tab = pause_at(82)
+  tab = open_life(82)
   before = gauges(tab)
   tab.press_in("Sealed at", "home")
   expect tab.value("Sealed at") == "83" and gauges(tab) == before
@@ -166,7 +159,7 @@ test "no wall is moved or added into a month that's been lived" {
 
 test "once the last wall is removed, the controls show the one before it" {
   set_time_limit(120s)
-  tab = pause_at(120)
+  tab = open_life(120)
   tab.click("Next wall")
   tab.click("Remove this wall")
   expect tab.is_visible("Wall 15 of 15") and tab.is_enabled("Remove this wall")
@@ -178,7 +171,7 @@ test "once the last wall is removed, the controls show the one before it" {
 
 test "a wall that's added after the last was removed is the one that's shown and thickened" {
   set_time_limit(120s)
-  tab = pause_at(120)
+  tab = open_life(120)
   for button in ["Next wall", "Remove this wall", "Add a wall behind this one"] {
     tab.click(button)
   }
@@ -212,9 +205,7 @@ fn press_both(tab: BrowserTab, button: Button, edit months: List<Int>, edit inde
 test "whichever buttons come first, a change goes to the wall that was chosen or added" {
   set_time_limit(120s)
   (first, second) = (each(Button.all), each(Button.all))
-  tab = open_tab("/")
-  tab.set_frame_rate(1)
-  tab.resize(320, 300)
+  tab = open_plan(window: (320, 300))
   tab.type("How many", "4")
   tab.click("Hatch it")
   tab.type("Age", "-20")
@@ -233,16 +224,11 @@ test "whichever buttons come first, a change goes to the wall that was chosen or
     == months.map(month => Wall { month, thickness: if month == months[index] { 40 } else { 22 } })
 }
 
-fn set_in_other_tab(slider: Str, level: Int) {
-  other = open_tab("/")
-  other.set_frame_rate(1)
-  other.type(slider, "{level}")
-  other.close()
-}
+fn set_in_other_tab(slider: Str, level: Int) { open_plan(sliders: [(slider, level)]).close() }
 
 test "every kind of change is refused after another tab's, and the sliders go back" {
   set_time_limit(120s)
-  tab = pause_at(36)
+  tab = open_life(36)
   set_in_other_tab("Widening", 41)
   saved = tab.stored(:local, "notebook")
   for control in changers {
@@ -260,7 +246,7 @@ test "every kind of change is refused after another tab's, and the sliders go ba
 
 test "the page says why only once, however often a change is refused" {
   set_time_limit(120s)
-  tab = pause_at(36)
+  tab = open_life(36)
   set_in_other_tab("Widening", 41)
   for _ in 0..3 { tab.press_in("Thickness", "right") }
   expect tab.screen().split_text(refusal).list().size == 2
@@ -270,7 +256,7 @@ test "the page says why only once, however often a change is refused" {
 
 test "a drag is refused if another tab changes the plan before it's let go, heard or not" {
   set_time_limit(120s)
-  tab = pause_at(36)
+  tab = open_life(36)
   tab.type("Sealed at", "40")
   saved = tab.stored(:local, "notebook") else panic("nothing is saved")
   theirs = saved.replace(`"widening":28`, `"widening":41`)
@@ -283,7 +269,7 @@ test "a drag is refused if another tab changes the plan before it's let go, hear
 
 test "the controls show the life's own walls, whatever another tab has done to the plan" {
   set_time_limit(120s)
-  tab = pause_at(120)
+  tab = open_life(120)
   set_in_other_tab("How many", 2)
   tab.click("Next wall")
   expect shown_wall(tab) == "Wall 16 of 16, 11 yr 10 mo, safe to 550 m"
@@ -292,8 +278,8 @@ test "the controls show the life's own walls, whatever another tab has done to t
 
 test "another tab's work in another sea neither stops a change nor is lost to it" {
   set_time_limit(120s)
-  tab = pause_at(36)
-  other = open_cutaway("Ancient sea", sliders: [("Widening", 41)])
+  tab = open_life(36)
+  other = open_cutaway(sea: "Ancient sea", sliders: [("Widening", 41)])
   other.close()
   tab.type("Thickness", "22")
   expect figures(tab) == [2, 0, 55]
@@ -305,7 +291,7 @@ test "another tab's work in another sea neither stops a change nor is lost to it
 
 test "a drag that Play, another age or another scene cuts short is made to its own wall" {
   set_time_limit(120s)
-  tab = pause_at(36)
+  tab = open_life(36)
   pull_thumb(tab, "Thickness", [18, 22])
   (target, key) = each(("Play", "enter"), ("Age", "end"), ("Skip to the cutaway", "enter"))
   tab.press_in(target, key)
@@ -317,7 +303,7 @@ test "a drag that Play, another age or another scene cuts short is made to its o
 
 test "a drag that ends where it began, or a touch that the browser claims, changes nothing" {
   set_time_limit(120s)
-  tab = pause_at(36)
+  tab = open_life(36)
   pull_thumb(tab, "Thickness", [30, 14])
   tab.pointer_up()
   tab.finger_down("Thickness", 200.0, 11.0)
@@ -330,7 +316,7 @@ test "a drag that ends where it began, or a touch that the browser claims, chang
 
 test "after several changes, the life is the one that hatching gives, and each is a step for Undo" {
   set_time_limit(120s)
-  tab = pause_at(36)
+  tab = open_life(36)
   tab.set_storage_full(each(false, true))
   tab.type("Thickness", "22")
   tab.type("Age", "74")

@@ -1,14 +1,11 @@
 import test_tabs { css, open_tab }
-import ../helpers { ask, figures }
+import ../helpers { ask, figures, open_cutaway, open_plan }
 import ../rules/examples { first_draft }
 
 with test_tabs
 
 test "a link gives a friend the same shell, and Undo gives them back their own" {
-  mine = open_tab("/")
-  mine.click("Ancient sea")
-  mine.type("Widening", "37")
-  mine.click("Cutaway")
+  mine = open_cutaway(sea: "Ancient sea", sliders: [("Widening", 37)])
   mine.click("Copy link")
   link = mine.copied() else panic("nothing was copied")
   query = link.cut('?').1 else panic("the link has no query")
@@ -21,7 +18,7 @@ test "a link gives a friend the same shell, and Undo gives them back their own" 
 }
 
 test "a link that was cut short is refused" {
-  tab = open_tab("/?shell=eyJzZWEi")
+  tab = open_plan(address: "/?shell=eyJzZWEi")
   expect tab.is_visible("That link doesn't hold a whole plan.") and tab.is_disabled("Undo")
 }
 
@@ -31,8 +28,7 @@ fn link_to(sea: Sea, plan: Plan) -> Text { "/?shell={pack(Parcel { sea, plan })}
 
 test "a link can give one sea another's plan, whose offers still show only in their own sea" {
   set_time_limit(120s)
-  tab = open_tab(link_to(:ancient, first_draft(:reef)))
-  tab.set_frame_rate(1)
+  tab = open_plan(address: link_to(:ancient, first_draft(:reef)))
   expect tab.is_visible(link_notice)
   for target in ["Reef slope", "Cutaway"] { tab.click(target) }
   offers = ask(tab)
@@ -45,7 +41,7 @@ test "a link can give one sea another's plan, whose offers still show only in th
 }
 
 test "a link to the plan that's already there replaces nothing, and says nothing" {
-  tab = open_tab("/")
+  tab = open_plan()
   tab.type("Widening", "41")
   var plan = first_draft(:reef)
   plan.coil.widening = 41
@@ -55,9 +51,7 @@ test "a link to the plan that's already there replaces nothing, and says nothing
 }
 
 test "a link's text stays as it is, since people have sent them" {
-  tab = open_tab("/")
-  tab.type("How many", "2")
-  tab.click("Cutaway")
+  tab = open_cutaway(sliders: [("How many", 2)])
   tab.click("Copy link")
   walls = `[{"month":-30,"thickness":22},{"month":142,"thickness":22}]`
   parcel = `{"sea":"reef","plan":{"coil":{"widening":28,"tightness":100},"walls":` + walls + `}}`

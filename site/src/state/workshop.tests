@@ -1,6 +1,6 @@
 import codec
-import test_tabs { BrowserTab, css, open_blank_tab, open_tab }
-import ../helpers { on_chart, on_shell, pull }
+import test_tabs { BrowserTab, css }
+import ../helpers { on_chart, on_shell, open_plan, pull }
 import ../rules/vector { polar }
 
 with test_tabs
@@ -18,7 +18,7 @@ fn link(widening: Int) -> Text {
 }
 
 test "Undo brings back the plan that a link replaced, even after a reload" {
-  tab = open_tab("/")
+  tab = open_plan()
   tab.type("Widening", "41")
   tab.visit(link(33))
   tab.reload()
@@ -28,7 +28,7 @@ test "Undo brings back the plan that a link replaced, even after a reload" {
 }
 
 test "Undo takes back Show one that works, even after a look at another sea" {
-  tab = open_tab("/")
+  tab = open_plan()
   tab.type("Widening", "41")
   tab.click("Show one that works")
   tab.click("Ancient sea")
@@ -56,17 +56,12 @@ fn undo_all(tab: BrowserTab) -> List<(Int, Int)> {
   coils
 }
 
-// Steps are quicker in a small window.
-fn open_plan() -> BrowserTab {
-  tab = open_tab("/")
-  tab.set_frame_rate(1)
-  tab.resize(320, 300)
-  tab
-}
+// Steps are quicker in this.
+const small_window = (320, 300)
 
 test "Undo past a reload keeps the plan that it leaves" {
   set_time_limit(120s)
-  tab = open_plan()
+  tab = open_plan(window: small_window)
   tab.type("Widening", "41")
   tab.click("Start over")
   tab.type("Widening", "33")
@@ -79,7 +74,7 @@ test "Undo past a reload keeps the plan that it leaves" {
 
 test "small changes that were undone take no kept plan's place, and a reload forgets them" {
   set_time_limit(120s)
-  tab = open_plan()
+  tab = open_plan(window: small_window)
   tab.type("Widening", "41")
   tab.click("Start over")
   tab.type("Widening", "33")
@@ -95,7 +90,7 @@ test "small changes that were undone take no kept plan's place, and a reload for
 
 test "looking through 50 kept plans costs only the one that was replaced longest ago" {
   set_time_limit(120s)
-  tab = open_plan()
+  tab = open_plan(window: small_window)
   for tightness in 1..=50 {
     tab.type("Tightness", "{tightness}")
     tab.press_in("Start over", "enter")
@@ -112,7 +107,7 @@ test "looking through 50 kept plans costs only the one that was replaced longest
 
 test "a kept plan that an edit puts out of Redo's reach is back for Undo after a reload" {
   set_time_limit(120s)
-  tab = open_plan()
+  tab = open_plan(window: small_window)
   tab.type("Widening", "41")
   tab.click("Start over")
   tab.type("Widening", "33")
@@ -126,7 +121,7 @@ test "a kept plan that an edit puts out of Redo's reach is back for Undo after a
 
 test "a plan that was pushed out isn't kept again after a reload and a change that's undone" {
   set_time_limit(120s)
-  tab = open_plan()
+  tab = open_plan(window: small_window)
   for tightness in 1..=50 {
     tab.type("Tightness", "{tightness}")
     tab.press_in("Start over", "enter")
@@ -154,7 +149,7 @@ fn upset(tab: BrowserTab, how: Upset) {
     :start_over => tab.click("Start over")
     :link => tab.visit(link(33))
     :link_in_new_tab => {
-      other = open_tab(link(34))
+      other = open_plan(address: link(34))
       other.press_in("Tightness", "left")
       other.close()
     }
@@ -173,8 +168,7 @@ fn upset(tab: BrowserTab, how: Upset) {
 
 test "whatever has taken the place of a person's plan, Undo leads back to it" {
   set_time_limit(120s)
-  tab = open_tab("/")
-  tab.set_frame_rate(1)
+  tab = open_plan()
   tab.press_in("Widening", "end")
   upset(tab, each(:example, :start_over, :link))
   upset(tab, each(:link_in_new_tab, :other_sea, :reload, :undo_and_reload))
@@ -184,9 +178,7 @@ test "whatever has taken the place of a person's plan, Undo leads back to it" {
 
 test "on either canvas, a click that slips a little does just what a steady one does" {
   set_time_limit(120s)
-  tab = open_tab("/")
-  tab.set_frame_rate(1)
-  tab.resize(each(1280, 360), 800)
+  tab = open_plan(window: (each(1280, 360), 800))
   (canvas, place) = each(("#chart", on_chart(tab, 119, 550)), ("#stage", on_shell(tab, 119)))
   for eighth in 0..8 {
     pull(tab, canvas, place, place + polar(3.5, F64(eighth) / 8.0))
@@ -196,7 +188,7 @@ test "on either canvas, a click that slips a little does just what a steady one 
 }
 
 test "a reload brings back what Redo put on the screen" {
-  tab = open_tab("/")
+  tab = open_plan()
   tab.type("Widening", "41")
   tab.click("Undo")
   tab.click("Redo")
@@ -212,8 +204,7 @@ fn shown_plan(tab: BrowserTab) -> List<Text> {
 
 // Changes a plan whose walls are in months -30, 56 and 142, of which the last is selected.
 fn expect_saved(change: fn(BrowserTab)) {
-  tab = open_tab("/")
-  tab.set_frame_rate(1)
+  tab = open_plan()
   tab.type("How many", "3")
   before = shown_plan(tab)
   change(tab)
@@ -292,7 +283,7 @@ fn saved_text(tab: BrowserTab) -> Text {
 }
 
 test "the saved text stays as it is, since people's browsers hold it" {
-  tab = open_tab(link(33))
+  tab = open_plan(address: link(33))
   tab.visit(link(34))
   tab.click("Undo")
   kept = [33, 34].map(plan_text).join(",")
@@ -306,8 +297,7 @@ const twilight_notice =
 
 test "a damaged plan costs no other sea its own, and the page says which was lost" {
   set_time_limit(120s)
-  tab = open_tab("/")
-  tab.set_frame_rate(1)
+  tab = open_plan()
   for (sea, widening) in [("Reef slope", "41"), ("Ancient sea", "33"), ("Twilight deep", "37")] {
     tab.click(sea)
     tab.type("Widening", widening)
@@ -336,16 +326,8 @@ fn damaged_notebook() -> Text {
   `{"sea":"twilight","entries":[` + entry + `]}`
 }
 
-fn open_with(saved: Str, address: Str = "/") -> BrowserTab {
-  tab = open_blank_tab()
-  tab.set_frame_rate(1)
-  tab.store(:local, "notebook", saved)
-  tab.visit(address)
-  tab
-}
-
 test "Undo goes from a lost plan to the kept ones that can be read" {
-  tab = open_with(damaged_notebook())
+  tab = open_plan(saved: damaged_notebook())
   expect tab.value("Widening") == "32" and tab.is_visible(twilight_notice)
   for widening in ["23", "21"] {
     tab.click("Undo")
@@ -356,20 +338,20 @@ test "Undo goes from a lost plan to the kept ones that can be read" {
 }
 
 test "a loss is told of even if a link is saved over it at once, and the damaged text is kept" {
-  tab = open_with(damaged_notebook(), address: link(33))
+  tab = open_plan(saved: damaged_notebook(), address: link(33))
   expect tab.value("Widening") == "33" and tab.is_visible(twilight_notice)
   expect tab.stored(:local, "notebook.replaced") == damaged_notebook()
 }
 
 test "a first visit tells of no loss, but damage to an open page's plans is told of" {
-  tab = open_tab("/")
+  tab = open_plan()
   expect not tab.has_text(css("body"), "couldn't be read")
   tab.store(:local, "notebook", damaged_notebook())
   expect tab.is_visible(twilight_notice)
 }
 
 test "if nothing can be read, every sea starts afresh, and the page says so" {
-  tab = open_with("junk")
+  tab = open_plan(saved: "junk")
   expect tab.is_visible("Your saved plans couldn't be read, so every sea starts afresh.")
   expect widenings(tab) == ["28", "25", "32"]
 }

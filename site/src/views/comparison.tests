@@ -16,7 +16,7 @@ fn set_slider(tab: BrowserTab, slider: Str, value: Int) {
 
 test "an offer's life is set beside the last, and stays so after a look at another sea" {
   set_time_limit(120s)
-  tab = open_cutaway("Reef slope")
+  tab = open_cutaway()
   expect comparison(tab) == []
   take_offer(tab, 0)
   better: List<Text> = ["Better than the last plan", "3 → 3", "1 → 1", "48 → 0", "52 → 4"]
@@ -34,7 +34,7 @@ test "an offer's life is set beside the last, and stays so after a look at anoth
 
 test "a plan that's changed by hand or by Undo is compared too" {
   set_time_limit(120s)
-  tab = open_cutaway("Reef slope")
+  tab = open_cutaway()
   set_slider(tab, "Tightness", 30)
   tab.click("Cutaway")
   expect comparison(tab)
@@ -46,7 +46,7 @@ test "a plan that's changed by hand or by Undo is compared too" {
 
 test "two different plans can have the same total" {
   set_time_limit(120s)
-  tab = open_cutaway("Twilight deep", sliders: [("Tightness", 40)])
+  tab = open_cutaway(sea: "Twilight deep", sliders: [("Tightness", 40)])
   set_slider(tab, "Tightness", 50)
   tab.type("How many", "25")
   tab.click("Cutaway")
@@ -56,7 +56,7 @@ test "two different plans can have the same total" {
 
 test "a life counts once its cutaway is seen, as when it plays to its end, and not before" {
   set_time_limit(120s)
-  tab = open_cutaway("Reef slope")
+  tab = open_cutaway()
   set_slider(tab, "Widening", 45)
   tab.click("Hatch it")
   set_slider(tab, "Widening", 30)

@@ -1,10 +1,10 @@
-import test_tabs { BrowserTab, becomes_true, css, open_blank_tab, open_tab, wait }
+import test_tabs { BrowserTab, becomes_true, css, wait }
 import ../draw/camera { Camera }
 import ../draw/cutaway { Framing, cutaway_camera }
 import ../draw/paint { Lettering, at }
 import ../helpers {
-  FakeLettering, Writing, canvas_size, color, grade_walls, open_at_month, open_crumbling_shell,
-  open_cutaway, read_frame, take_offer, texts_near,
+  FakeLettering, Writing, canvas_size, color, grade_walls, open_crumbling_shell, open_cutaway,
+  open_life, open_plan, read_frame, take_offer, texts_near,
 }
 import ../rules/coil { Coil }
 import ../rules/vector { Vector }
@@ -25,7 +25,7 @@ fn color_at_age(tab: BrowserTab, month: Int, share: F64) -> Text {
 }
 
 test "a life ends in the cutaway, which lists the ages of each trouble" {
-  tab = open_at_month(140)
+  tab = open_life(140)
   tab.set_frame_rate(5)
   tab.click("Play")
   wait(2s)
@@ -38,8 +38,7 @@ test "a life ends in the cutaway, which lists the ages of each trouble" {
 }
 
 test "the shell is marked at those ages, and not between them" {
-  tab = open_tab("/")
-  tab.click("Cutaway")
+  tab = open_cutaway()
   expect color_at_age(tab, 84, 0.74) == "#a58bff" and color_at_age(tab, 87, 0.74) != "#a58bff"
   expect color_at_age(tab, 80, 0.58) == "#ff5d6c" and color_at_age(tab, 84, 0.58) != "#ff5d6c"
   for month in [95, 98, 103, 144] { expect color_at_age(tab, month, 0.88) == "#ffc53d" }
@@ -47,8 +46,7 @@ test "the shell is marked at those ages, and not between them" {
 }
 
 test "an age in the report leads back to that moment" {
-  tab = open_tab("/")
-  tab.click("Cutaway")
+  tab = open_cutaway()
   tab.click("Sank at 7 yr")
   expect tab.texts(css(".age")) == ["7 yr"] and tab.texts(css(".pill")) == ["Sinking"]
   expect tab.is_focused("Age")
@@ -59,8 +57,7 @@ test "an age in the report leads back to that moment" {
 }
 
 test "following the advice gives a life with no marks" {
-  tab = open_tab("/")
-  tab.click("Cutaway")
+  tab = open_cutaway()
   tab.click("Change the plan")
   tab.type("Widening", "30")
   tab.type("How many", "26")
@@ -70,8 +67,7 @@ test "following the advice gives a life with no marks" {
 }
 
 test "the table gives each chamber's wall and its fate" {
-  tab = open_tab("/")
-  tab.click("Cutaway")
+  tab = open_cutaway()
   tab.click("Every chamber")
   rows = tab.texts(css("tbody tr")).filter(row => not row.is_empty())
 
@@ -83,8 +79,7 @@ test "the table gives each chamber's wall and its fate" {
 }
 
 test "the cutaway can be saved as a picture" {
-  tab = open_tab("/")
-  tab.click("Cutaway")
+  tab = open_cutaway()
   tab.click("Save picture")
   expect becomes_true(5s, () => tab.downloads().size == 1)
   expect tab.downloads()[0].name == "shell.png" and tab.downloads()[0].body[1..].starts_with("PNG")
@@ -92,7 +87,7 @@ test "the cutaway can be saved as a picture" {
 
 test "the cutaway shows the safe depths that were planned" with Lettering = FakeLettering {} {
   set_time_limit(120s)
-  tab = open_tab("/")
+  tab = open_plan()
   grade_walls(tab)
   tab.type("Thickness", "3")
   tab.click("Cutaway")
@@ -109,8 +104,7 @@ test "the cutaway shows the safe depths that were planned" with Lettering = Fake
 
 test "each birthday is numbered where the lip then was" with Lettering = FakeLettering {} {
   set_time_limit(120s)
-  tab = open_tab("/")
-  tab.click("Cutaway")
+  tab = open_cutaway()
   numbers = read_frame(tab).stage.filter(it => it.text.to_int() is not none)
 
   // The first birthday is too far in to have room.
@@ -121,8 +115,7 @@ test "each birthday is numbered where the lip then was" with Lettering = FakeLet
 }
 
 test "without the fake, a birthday's number is really inked on its dot" {
-  tab = open_tab("/")
-  tab.click("Cutaway")
+  tab = open_cutaway()
 
   // The eighth is at the top of the shell, so its dot is straight above the rim.
   middle = lip_at(tab, 96.0, 1.0) - at(0.0, 5.0)
@@ -139,8 +132,7 @@ fn has_line(tab: BrowserTab, place: Vector) -> Bool {
 
 test "each callout gives the ages of the mark that it points to" with Lettering = FakeLettering {} {
   set_time_limit(120s)
-  tab = open_tab("/")
-  tab.click("Cutaway")
+  tab = open_cutaway()
   stage = read_frame(tab).stage
   expected = [
     ("Sank", "3 mo", 3.0, 0.74),
@@ -166,9 +158,7 @@ test "each callout gives the ages of the mark that it points to" with Lettering 
 }
 
 test "a young shell's sinking isn't hidden by its tipping" {
-  tab = open_tab("/")
-  tab.click("Twilight deep")
-  tab.click("Cutaway")
+  tab = open_cutaway(sea: "Twilight deep")
   expect tab.texts(css(".pill")) == ["1 yr 2 mo", "0 mo to 12 yr"]
   camera = cutaway_camera(Coil { widening: 32, tightness: 50 }, canvas_size(tab, "#stage"))
   across = List.filled_by(
@@ -193,8 +183,7 @@ fn depth_contrast(tab: BrowserTab, coil: Coil, from: Int, to: Int) -> F64 {
 }
 
 test "the safe depth can be read in a chamber that's nearly half drained" {
-  tab = open_tab("/")
-  tab.set_frame_rate(1)
+  tab = open_plan()
   tab.resize(1280, 800, pixel_ratio: 2.0)
   tab.click("Twilight deep")
   tab.click("Cutaway")
@@ -203,9 +192,7 @@ test "the safe depth can be read in a chamber that's nearly half drained" {
 
 test "a safe depth can be read at any level of water, and in a flooded chamber" {
   set_time_limit(120s)
-  tab = open_tab("/")
-  tab.set_frame_rate(1)
-  tab.click("Twilight deep")
+  tab = open_plan(sea: "Twilight deep")
   for _ in 15..24 { tab.click("Next wall") }
 
   // The wall before the last is in month 135. The later the last is, the less of its room is
@@ -219,7 +206,7 @@ test "a safe depth can be read at any level of water, and in a flooded chamber" 
 }
 
 test "a chamber that cracks in the very last month is drawn flooded too" {
-  tab = open_tab("/")
+  tab = open_plan()
   tab.click("Next wall")
   tab.type("Sealed at", "144")
   tab.type("Thickness", "2")
@@ -245,12 +232,8 @@ test "a tipped shell isn't told to take Widening past its end" {
       "Its head pointed above its food. Its widening can go no further, so try other walls or another tightness.",
     ),
   )
-  tab = open_tab("/")
-  tab.set_frame_rate(1)
-  tab.click(sea)
-  sliders = ["Widening", "Tightness", "How many", "Innermost thickness", "Outermost thickness"]
-  for index, slider in sliders { tab.type(slider, "{levels[index]}") }
-  tab.click("Cutaway")
+  names = ["Widening", "Tightness", "How many", "Innermost thickness", "Outermost thickness"]
+  tab = open_cutaway(sea: sea, sliders: List.filled_by(5, index => (names[index], levels[index])))
   expect tab.texts(css(".tipped .pill"))[0].starts_with(age)
   expect tab.texts(css(".finding.tipped p")) == [advice]
 }
@@ -280,7 +263,7 @@ test "a crack's callout names its wall, or says how many cracked"
     with Lettering = FakeLettering {} {
   set_time_limit(120s)
   if each(true, false) {
-    expect under_callout(open_cutaway("Reef slope"), "6 yr 8 mo") == ["Wall 7 (safe to 350 m)"]
+    expect under_callout(open_cutaway(), "6 yr 8 mo") == ["Wall 7 (safe to 350 m)"]
   } else {
     expect under_callout(open_crumbling_shell(), "3 yr 11 mo") == ["18 chambers cracked"]
   }
@@ -289,12 +272,8 @@ test "a crack's callout names its wall, or says how many cracked"
 test "on any screen, the picture's writing is inside it and clear of the buttons"
     with Lettering = FakeLettering {} {
   set_time_limit(120s)
-  tab = open_blank_tab()
-  (width, height) = each((320, 640), (360, 740), (740, 360), (1280, 800))
-  tab.add_touch_screen()
-  tab.resize(width, height)
-  tab.set_frame_rate(1)
-  tab.visit("/")
+  window = each((320, 640), (360, 740), (740, 360), (1280, 800))
+  tab = open_plan(window: window, has_touch_screen: true)
   tab.click("Cutaway")
   picture = tab.bounding_box(css("#stage"))
   others = tab.bounding_boxes(css(".stage :is(button, p)"))
@@ -312,7 +291,7 @@ test "on any screen, the picture's writing is inside it and clear of the buttons
 test "a callout's line is drawn round the depth that it would have crossed"
     with Lettering = FakeLettering {} {
   set_time_limit(120s)
-  tab = open_cutaway("Reef slope")
+  tab = open_cutaway()
   depths = read_frame(tab).stage.filter(it => it.text == "550 m")
   tab.set_frame_rate(1)
 
@@ -339,7 +318,7 @@ fn activate(tab: BrowserTab, button: Str, hand: Hand) {
 
 test "the middle can be magnified and put back, by pointer, touch or keyboard" {
   set_time_limit(120s)
-  tab = open_cutaway("Reef slope")
+  tab = open_cutaway()
   hand = each(Hand.pointer, Hand.finger, Hand.keyboard)
   if hand == :finger { tab.resize(360, 740) }
   activate(tab, "Magnify", hand)
@@ -353,7 +332,7 @@ test "the middle can be magnified and put back, by pointer, touch or keyboard" {
 test "the magnified middle has its own birthdays, depths and callouts"
     with Lettering = FakeLettering {} {
   set_time_limit(120s)
-  tab = open_cutaway("Reef slope")
+  tab = open_cutaway()
   tab.click("Magnify")
   stage = read_frame(tab).stage
   close = Framing(Coil { widening: 28, tightness: 100 }, canvas_size(tab, "#stage"), true).camera

@@ -1,20 +1,12 @@
-import test_tabs { BrowserTab, css, open_tab, wait }
-import ../helpers { ask, figures, is_paused_at, shown_wall }
+import test_tabs { BrowserTab, css, wait }
+import ../helpers { ask, figures, is_paused_at, open_cutaway, open_plan, shown_wall }
 import ../rules/vector { Vector }
 
 with test_tabs
 
-fn open_window(width: Int, height: Int) -> BrowserTab {
-  tab = open_tab("/")
-  tab.set_frame_rate(1)
-  tab.resize(width, height)
-  tab
-}
-
 test "a double click on an age moves no wall, but one on Next wall counts twice" {
   set_time_limit(120s)
-  tab = open_window(1366, 650)
-  tab.click("Cutaway")
+  tab = open_cutaway(window: (1366, 650))
   tab.scroll_by(css(".panel"), 0.0, 100.0)
   tab.double_click("Sank at 7 yr")
   expect is_paused_at(tab, "7 yr") and shown_wall(tab) == "Wall 11 of 16, 7 yr 1 mo, safe to 550 m"
@@ -30,7 +22,7 @@ test "a double click on an age moves no wall, but one on Next wall counts twice"
 
 test "a double click on an age thins no wall" {
   set_time_limit(120s)
-  tab = open_window(1366, 768)
+  tab = open_plan(window: (1366, 768))
   tab.click("Show one that works")
   tab.type("Innermost thickness", "8")
   tab.click("Cutaway")
@@ -86,7 +78,7 @@ test "a double click or tap on an age does what one does, wherever the report is
   (hand, width, height) =
     each((Hand.mouse, 1366, 650), (Hand.finger, 1366, 650), (Hand.finger, 390, 760))
   (age, scroll) = each(("3 mo", 40.0), ("7 yr", 100.0), ("7 yr", 140.0))
-  tab = open_window(width, height)
+  tab = open_plan(window: (width, height))
   expect_as_one(tab, hand, "Sank at {age}", () => {
     tab.click("Cutaway")
     tab.scroll_by(css(".panel"), 0.0, scroll)
@@ -102,7 +94,7 @@ test "a double click or tap on anything else that changes the scene does what on
     ("Cutaway", css("#chart")),
     ("Cutaway", css(".offer:first-of-type button")),
   )
-  tab = open_window(390, 760)
+  tab = open_plan(window: (390, 760))
   expect_as_one(tab, hand, target, () => {
     tab.click(scene)
     if scene == "Cutaway" { _ = ask(tab) }
@@ -113,7 +105,7 @@ test "a double click or tap on anything else that changes the scene does what on
 test "a double click or tap on a notice's button does nothing to what was under the notice" {
   set_time_limit(120s)
   hand = each(Hand.mouse, Hand.finger)
-  tab = open_window(390, 760)
+  tab = open_plan(window: (390, 760))
   expect_as_one(tab, hand, each("Go to Plan", "Dismiss"), () => {
     tab.type("Widening", "29")
     tab.click("Hatch it")
@@ -128,8 +120,7 @@ test "a double click or tap on a notice's button does nothing to what was under 
 test "quick taps of a button that stays put each count, and so does a later press on a new control" {
   set_time_limit(120s)
   hand = each(Hand.mouse, Hand.finger)
-  tab = open_window(1366, 650)
-  tab.click("Cutaway")
+  tab = open_cutaway(window: (1366, 650))
   tab.scroll_by(css(".panel"), 0.0, 100.0)
   age = tab.bounding_box("Sank at 7 yr")
   middle = Vector { x: 0.5, y: 0.5 }

@@ -11,7 +11,7 @@ fn offer_figures(tab: BrowserTab) -> List<Text> {
 
 test "the reef's first draft has three offers, and asking leaves the plan alone" {
   set_time_limit(120s)
-  tab = open_cutaway("Reef slope")
+  tab = open_cutaway()
   wait(1s)
   expect tab.count(css(".offer")) == 0 and not tab.is_visible(trying)
   expect ask(tab) == ["Widening: 3.0× each turn", "Tightness: 30%", "One more wall at 6 yr 7 mo"]
@@ -30,7 +30,7 @@ test "the reef's first draft has three offers, and asking leaves the plan alone"
 
 test "an offer of How many warns of what it does to the walls" {
   set_time_limit(120s)
-  tab = open_cutaway("Twilight deep")
+  tab = open_cutaway(sea: "Twilight deep")
   expect ask(tab) == ["Widening: 3.7× each turn", "Tightness: 40%", "How many: 25 walls"]
   expect tab.texts(css(".offer:last-child .warning"))
     == ["This respaces and regrades all your walls."]
@@ -38,7 +38,7 @@ test "an offer of How many warns of what it does to the walls" {
 
 test "if nothing helps, the page says so" {
   set_time_limit(120s)
-  tab = open_cutaway("Twilight deep", sliders: [
+  tab = open_cutaway(sea: "Twilight deep", sliders: [
     ("Widening", 20), ("Tightness", 0), ("How many", 28),
   ])
   expect ask(tab) == []
@@ -49,7 +49,7 @@ test "if nothing helps, the page says so" {
 
 test "the page answers while it's trying, and the offers wait for a return to their life" {
   set_time_limit(120s)
-  tab = open_cutaway("Reef slope")
+  tab = open_cutaway()
   tab.click("What would help?")
   expect tab.is_visible(trying)
   tab.click("Sank at 7 yr")
@@ -61,7 +61,7 @@ test "the page answers while it's trying, and the offers wait for a return to th
 
 test "offers never show beside another life, whether they came before it or after" {
   set_time_limit(120s)
-  tab = open_cutaway("Reef slope")
+  tab = open_cutaway()
   tab.click("What would help?")
   if each(true, false) { wait(100ms) }
   tab.click("Plan")
@@ -74,7 +74,7 @@ test "offers never show beside another life, whether they came before it or afte
 
 test "a second life's search takes over from one that hasn't ended" {
   set_time_limit(120s)
-  tab = open_cutaway("Reef slope")
+  tab = open_cutaway()
   tab.click("What would help?")
   for target in ["Plan", "Ancient sea", "Cutaway"] { tab.click(target) }
   expect ask(tab)

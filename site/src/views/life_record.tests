@@ -1,8 +1,8 @@
 import test_tabs { BrowserTab, css }
 import ../draw/paint { Lettering }
 import ../helpers {
-  FakeLettering, canvas_size, color, on_chart, open_at_month, open_crumbling_shell, open_cutaway,
-  point, pull, read_frame,
+  FakeLettering, canvas_size, color, on_chart, open_crumbling_shell, open_cutaway, open_life, point,
+  pull, read_frame,
 }
 import ../rules/coil { Coil }
 import ../rules/life { Life }
@@ -17,7 +17,7 @@ fn color_in(tab: BrowserTab, month: Int, share: F64, below: F64 = 0.0) -> Text {
 }
 
 test "each trouble is a dot at its age and its value, once that age is reached" {
-  tab = open_at_month(144)
+  tab = open_life(144)
 
   // It cracked at 352 m of 670, had 94% lift on a scale from 100 to 80, and tilted 16° of 20.
   cracked = 352.0 / 670.0
@@ -29,7 +29,7 @@ test "each trouble is a dot at its age and its value, once that age is reached" 
 }
 
 test "dragging along the chart visits each age, until it's let go" {
-  tab = open_at_month(0)
+  tab = open_life(0)
   pull(tab, "#chart", on_chart(tab, 10, 500), on_chart(tab, 41, 500))
   tab.pointer_up()
   point(tab, "#chart", on_chart(tab, 100, 500))
@@ -37,7 +37,7 @@ test "dragging along the chart visits each age, until it's let go" {
 }
 
 test "a finger visits an age by a tap, or by sliding along the chart" {
-  tab = open_at_month(0)
+  tab = open_life(0)
   (first, second) = (on_chart(tab, 10, 500), on_chart(tab, 41, 500))
   tab.finger_down(css("#chart"), first.x, first.y)
   tab.finger_up()
@@ -56,17 +56,14 @@ fn scales(tab: BrowserTab) -> List<Text> {
 
 test "each strip has its name between the ends of its scale" with Lettering = FakeLettering {} {
   set_time_limit(120s)
-  tab = open_at_month(144)
+  tab = open_life(144)
   expect scales(tab) == ["0 m", "Depth", "670 m", "100%", "Lift", "80%", "21°", "Tilt", "-20°"]
 }
 
 test "the cutaway's chart has the last life behind it, on scales that fit both"
     with Lettering = FakeLettering {} {
   set_time_limit(120s)
-  tab = open_cutaway("Reef slope", sliders: [
-    ("Innermost thickness", 10),
-    ("Outermost thickness", 10),
-  ])
+  tab = open_cutaway(sliders: [("Innermost thickness", 10), ("Outermost thickness", 10)])
   wide = scales(tab)
   expect tab.count(css(".key")) == 0
   for target in ["Plan", "Show one that works", "Cutaway"] { tab.click(target) }

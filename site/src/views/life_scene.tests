@@ -1,5 +1,5 @@
-import test_tabs { BrowserTab, css, open_tab, wait }
-import ../helpers { click_at, on_chart, open_at_month }
+import test_tabs { BrowserTab, css, wait }
+import ../helpers { click_at, on_chart, open_life, open_plan }
 
 with test_tabs
 
@@ -8,7 +8,7 @@ fn age(tab: BrowserTab) -> Int {
 }
 
 test "the animal grows at the chosen speed, and waits while it's paused" {
-  tab = open_tab("/")
+  tab = open_plan()
   tab.set_frame_rate(5)
   tab.click("Hatch it")
   expect tab.texts(css(".age")) == ["in the egg"]
@@ -26,7 +26,7 @@ test "the animal grows at the chosen speed, and waits while it's paused" {
 }
 
 test "a chamber is added in the month of its wall" {
-  tab = open_at_month(26)
+  tab = open_life(26)
   expect tab.texts(css(".figure"))[3] == "5 sealed, 0 cracked"
   tab.type("Age", "27")
   expect tab.texts(css(".figure"))[3] == "6 sealed, 0 cracked"
@@ -34,7 +34,7 @@ test "a chamber is added in the month of its wall" {
 
 test "the thin wall holds above the depth that's shown for it, and cracks below it" {
   // The food goes from 330 m in month 72 to 430 m in month 108.
-  tab = open_at_month(79)
+  tab = open_life(79)
   expect tab.texts(css(".figure"))[1] == "349 m"
   expect tab.is_visible("Its weakest sound wall is safe to 350 m.")
   expect tab.texts(css(".pill")) == ["Afloat and feeding"]
@@ -45,7 +45,7 @@ test "the thin wall holds above the depth that's shown for it, and cracks below 
 }
 
 test "Undo's keys leave the plan alone while it's being lived" {
-  tab = open_tab("/")
+  tab = open_plan()
   tab.type("Widening", "40")
   tab.click("Hatch it")
   tab.press("ctrl+z")
@@ -54,7 +54,7 @@ test "Undo's keys leave the plan alone while it's being lived" {
 }
 
 test "a double click on Hatch it doesn't skip the life" {
-  tab = open_tab("/")
+  tab = open_plan()
   tab.double_click(css("footer button"))
   expect tab.texts(css(".age")) == ["in the egg"]
 }
@@ -66,7 +66,7 @@ fn figures_at(tab: BrowserTab, month: Int) -> List<Text> {
 }
 
 test "a sunken shell gets no lift from a wall that never held" {
-  tab = open_tab("/")
+  tab = open_plan()
   tab.click("Show one that works")
   tab.type("Innermost thickness", "10")
   tab.type("Outermost thickness", "10")
@@ -81,7 +81,7 @@ test "a sunken shell gets no lift from a wall that never held" {
 // Hatches the first draft with another thickness for wall 4, which is sealed in month 4. The food
 // is then at 131 m.
 fn hatch_with_fourth_wall(thickness: Int) -> BrowserTab {
-  tab = open_tab("/")
+  tab = open_plan()
   click_at(tab, "#chart", on_chart(tab, 4, 550))
   tab.type("Thickness", "{thickness}")
   tab.click("Hatch it")
@@ -106,9 +106,7 @@ test "a new wall holds if its own chamber's gas keeps it shallow enough" {
 test "on a laptop, the age, Play and the wall's controls are all in sight at once" {
   set_time_limit(120s)
   (width, height) = each((1024, 600), (1366, 650), (1440, 790))
-  tab = open_tab("/")
-  tab.set_frame_rate(1)
-  tab.resize(width, height)
+  tab = open_plan(window: (width, height))
 
   // The panel is left scrolled to the foot of the report.
   tab.click("Cutaway")
@@ -126,14 +124,14 @@ test "on a laptop, the age, Play and the wall's controls are all in sight at onc
 }
 
 test "Play at the last age starts again from the egg" {
-  tab = open_at_month(144)
+  tab = open_life(144)
   tab.click("Play")
   expect tab.is_visible("Pause") and tab.texts(css(".age")) == ["in the egg"]
 }
 
 test "the gauges weigh a hatchling in milligrams, and say when no chamber is sound" {
   set_time_limit(120s)
-  tab = open_at_month(0)
+  tab = open_life(0)
   expect tab.has_text(css(".gauges"), "Gas lifts 153.8 mg of 153.8 mg under water.")
   tab.click("Plan")
   tab.type("Innermost thickness", "2")

@@ -1,14 +1,14 @@
-import test_tabs { BrowserTab, css, open_blank_tab, open_tab }
+import test_tabs { BrowserTab, css }
 import ../draw/paint { Lettering, at }
 import ../helpers {
-  FakeLettering, canvas_size, click_at, color, figures, on_chart, on_shell, point, pull, read_frame,
-  shown_wall, texts_near,
+  FakeLettering, canvas_size, click_at, color, figures, on_chart, on_shell, open_plan, point, pull,
+  read_frame, shown_wall, texts_near,
 }
 
 with test_tabs
 
 test "each wall hangs to its safe depth, and a thin one is red until it's thickened" {
-  tab = open_tab("/")
+  tab = open_plan()
   expect color(tab, "#chart", on_chart(tab, 27, 550)) == "#fff8ea"
   expect color(tab, "#chart", on_chart(tab, 39, 350)) == "#ff5d6c"
   expect color(tab, "#chart", on_chart(tab, 39, 550)) == "#1d2730"
@@ -18,7 +18,7 @@ test "each wall hangs to its safe depth, and a thin one is red until it's thicke
 }
 
 test "a drag moves and thickens a wall, as one step" {
-  tab = open_tab("/")
+  tab = open_plan()
   pull(tab, "#chart", on_chart(tab, 39, 100), on_chart(tab, 44, 400))
   tab.pointer_up()
   point(tab, "#chart", on_chart(tab, 30, 900))
@@ -29,13 +29,13 @@ test "a drag moves and thickens a wall, as one step" {
 }
 
 test "a wall that's dragged off the chart stops at its neighbor" {
-  tab = open_tab("/")
+  tab = open_plan()
   pull(tab, "#chart", on_chart(tab, 39, 350), on_chart(tab, 170, -900))
   expect tab.value("Sealed at") == "49" and tab.value("Thickness") == "2"
 }
 
 test "a click picks a wall or adds one, but does nothing on the labels" {
-  tab = open_tab("/")
+  tab = open_plan()
   click_at(tab, "#chart", on_chart(tab, 39, 900))
   click_at(tab, "#chart", on_chart(tab, -38, 500))
   expect tab.is_visible("Wall 7 of 16") and tab.is_disabled("Undo")
@@ -44,7 +44,7 @@ test "a click picks a wall or adds one, but does nothing on the labels" {
 }
 
 test "a right click picks no wall on Plan's chart, and no age on the cutaway's" {
-  tab = open_tab("/")
+  tab = open_plan()
   tab.right_click(css("#chart"))
   expect tab.is_visible("Wall 15 of 16") and tab.stored(:local, "notebook") is none
   tab.click("Cutaway")
@@ -53,7 +53,7 @@ test "a right click picks no wall on Plan's chart, and no age on the cutaway's" 
 }
 
 test "Escape or Undo in the middle of a drag takes it back, and ends it" {
-  tab = open_tab("/")
+  tab = open_plan()
   pull(tab, "#chart", on_chart(tab, 39, 350), on_chart(tab, 44, 700))
   tab.press(each("escape", "ctrl+z"))
   point(tab, "#chart", on_chart(tab, 46, 800))
@@ -62,7 +62,7 @@ test "Escape or Undo in the middle of a drag takes it back, and ends it" {
 }
 
 test "another tab's change in the middle of a drag ends it, and isn't saved over" {
-  tab = open_tab("/")
+  tab = open_plan()
   tab.type("Widening", "29")
   saved = tab.stored(:local, "notebook") else panic("nothing is saved")
   theirs = saved.replace(`"widening":29`, `"widening":41`)
@@ -75,7 +75,7 @@ test "another tab's change in the middle of a drag ends it, and isn't saved over
 }
 
 test "an interrupted touch adds no wall, and takes back its drag" {
-  tab = open_tab("/")
+  tab = open_plan()
   touch(tab, [on_chart(tab, 33, 500)])
   tab.cancel_touch()
   expect tab.value("How many") == "16"
@@ -86,7 +86,7 @@ test "an interrupted touch adds no wall, and takes back its drag" {
 }
 
 test "the last life's troubles are marked under the walls, in their own sea only" {
-  tab = open_tab("/")
+  tab = open_plan()
   expect color(tab, "#chart", on_chart(tab, 84, 1250)) != "#a58bff"
   tab.click("Cutaway")
   tab.click("Change the plan")
@@ -97,7 +97,7 @@ test "the last life's troubles are marked under the walls, in their own sea only
 
 test "the scales that a wall is read against are true" with Lettering = FakeLettering {} {
   set_time_limit(120s)
-  tab = open_tab("/")
+  tab = open_plan()
   chart = read_frame(tab).chart
   for depth in 0..=1250 by 250 {
     expect texts_near(chart, on_chart(tab, -30, depth) - at(9.0, 0.0), 1.0) == ["{depth} m"]
@@ -109,7 +109,7 @@ test "the scales that a wall is read against are true" with Lettering = FakeLett
 }
 
 test "an unsteady click picks a wall without thinning it" {
-  tab = open_tab("/")
+  tab = open_plan()
   pull(tab, "#chart", on_chart(tab, 39, 350), on_chart(tab, 39, 350) + at(1.0, -2.0))
   tab.pointer_up()
   expect tab.is_visible("Wall 7 of 16") and tab.value("Thickness") == "14"
@@ -117,11 +117,7 @@ test "an unsteady click picks a wall without thinning it" {
 
 // It's scrolled so that the chart is clear of the footer, or a finger's step would scroll it there.
 fn open_phone() -> BrowserTab {
-  tab = open_blank_tab()
-  tab.add_touch_screen()
-  tab.resize(390, 760)
-  tab.set_frame_rate(1)
-  tab.visit("/")
+  tab = open_plan(window: (390, 760), has_touch_screen: true)
   tab.scroll_by(css("#stage"), 0.0, 60.0)
   tab
 }
@@ -226,5 +222,5 @@ test "a tap selects or adds a wall even if it slips, and a drag of its end does 
 }
 
 test "the caption tells of fingers only on a touch screen" {
-  expect not open_tab("/").has_text(css("figcaption"), "finger")
+  expect not open_plan().has_text(css("figcaption"), "finger")
 }

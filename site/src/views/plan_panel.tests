@@ -1,5 +1,5 @@
-import test_tabs { BrowserTab, css, open_blank_tab, open_tab }
-import ../helpers { shown_walls }
+import test_tabs { BrowserTab, css }
+import ../helpers { open_plan, shown_walls }
 
 with test_tabs
 
@@ -8,7 +8,7 @@ fn readings(tab: BrowserTab) -> List<Text> { tab.texts(css(".reading")) }
 fn slide(tab: BrowserTab, label: Str, level: Int) { tab.type(label, "{level}") }
 
 test "the sliders read back the plan" {
-  tab = open_tab("/")
+  tab = open_plan()
   slide(tab, "Widening", 30)
   slide(tab, "How many", 3)
   slide(tab, "Innermost thickness", 10)
@@ -33,7 +33,7 @@ test "the sliders read back the plan" {
 }
 
 test "a wall adds one chamber, and taking it out removes one" {
-  tab = open_tab("/")
+  tab = open_plan()
   tab.click("Add a wall behind this one")
   expect tab.is_visible("Wall 15 of 17") and tab.value("Sealed at") == "125"
   expect tab.name_of(css("#stage")) == "The planned shell, with 17 chambers"
@@ -46,7 +46,7 @@ test "a wall adds one chamber, and taking it out removes one" {
 }
 
 test "Undo and Redo go a change at a time, even past Start over" {
-  tab = open_tab("/")
+  tab = open_plan()
   expect tab.is_disabled("Undo")
   slide(tab, "Tightness", 40)
   tab.click("Start over")
@@ -60,7 +60,7 @@ test "Undo and Redo go a change at a time, even past Start over" {
 }
 
 test "each sea keeps its own plan, through a reload" {
-  tab = open_tab("/")
+  tab = open_plan()
   slide(tab, "Widening", 41)
   tab.click("Twilight deep")
   expect tab.is_disabled("Undo")
@@ -72,22 +72,20 @@ test "each sea keeps its own plan, through a reload" {
 }
 
 test "two tabs share a plan, and neither can undo the other's work" {
-  (first, second) = (open_tab("/"), open_tab("/"))
+  (first, second) = (open_plan(), open_plan())
   slide(first, "Widening", 41)
   slide(second, "Tightness", 30)
   expect readings(first)[..2] == ["4.1× each turn", "30%"] and first.is_disabled("Undo")
 }
 
 test "a damaged notebook gives way to the first draft" {
-  tab = open_blank_tab()
   plan = `{"coil":{"widening":30,"tightness":5},"walls":[]}`
-  tab.store(:local, "notebook", `{"sea":"reef","entries":[{"sea":"reef","plan":` + plan + `}]}`)
-  tab.visit("/")
+  tab = open_plan(saved: `{"sea":"reef","entries":[{"sea":"reef","plan":` + plan + `}]}`)
   expect readings(tab)[..3] == ["2.8× each turn", "whorls touch", "16 walls"]
 }
 
 test "walls that a slider respaced on its way out and back can be put back by Undo" {
-  tab = open_tab("/")
+  tab = open_plan()
   for _ in 0..8 { tab.click("Previous wall") }
   tab.point_at("How many", 100.0, 11.0)
   tab.pointer_down()
@@ -127,8 +125,7 @@ fn drag_thumb(tab: BrowserTab, label: Str, distances: [F64], is_touch: Bool) {
 test "once any slider is let go, whatever it changed is saved, as one step for Undo" {
   set_time_limit(120s)
   (is_touch, way_back) = (each(false, true), each(0.0, 60.0))
-  tab = open_tab("/")
-  tab.set_frame_rate(1)
+  tab = open_plan()
   tab.press_in("Thickness", "end")
   labels = [
     "Widening",
@@ -153,8 +150,7 @@ test "once any slider is let go, whatever it changed is saved, as one step for U
 
 test "a thickness slider leaves a moved wall where it is, and is one step for Undo" {
   set_time_limit(120s)
-  tab = open_tab("/")
-  tab.set_frame_rate(1)
+  tab = open_plan()
   slide(tab, "Sealed at", 125)
   slide(tab, "Outermost thickness", 37)
   graded = shown_walls(tab)
@@ -169,7 +165,7 @@ test "a thickness slider leaves a moved wall where it is, and is one step for Un
 }
 
 test "How many respaces a moved wall, as the panel says" {
-  tab = open_tab("/")
+  tab = open_plan()
   expect tab.is_visible(
     "“How many” respaces and regrades them. The other two regrade them where they stand."
   )
@@ -181,8 +177,7 @@ test "How many respaces a moved wall, as the panel says" {
 
 test "the chosen wall is selected again when the plan has enough walls for it once more" {
   set_time_limit(120s)
-  tab = open_tab("/")
-  tab.set_frame_rate(1)
+  tab = open_plan()
   slide(tab, "How many", 4)
   slide(tab, "Thickness", 30)
   tab.click("Remove this wall")
@@ -198,8 +193,7 @@ test "the chosen wall is selected again when the plan has enough walls for it on
 
 test "even the earliest wall can be changed in Plan, since no month has been lived" {
   set_time_limit(120s)
-  tab = open_tab("/")
-  tab.set_frame_rate(1)
+  tab = open_plan()
   slide(tab, "How many", 3)
   for _ in 0..2 { tab.click("Previous wall") }
   slide(tab, "Thickness", 30)

@@ -1,7 +1,8 @@
-import test_tabs { css, open_tab }
+import test_tabs { css }
 import ../draw/paint { Lettering }
 import ../helpers {
-  FakeLettering, canvas_size, click_at, color, grade_walls, on_shell, pull, read_frame, texts_near,
+  FakeLettering, canvas_size, click_at, color, grade_walls, on_shell, open_plan, pull, read_frame,
+  texts_near,
 }
 import ../rules/coil { Coil }
 import ../rules/sketches { Sketch }
@@ -9,7 +10,7 @@ import ../rules/sketches { Sketch }
 with test_tabs
 
 test "a wall is dragged round the coil, and is drawn where it's dropped" {
-  tab = open_tab("/")
+  tab = open_plan()
   expect color(tab, "#stage", on_shell(tab, 119)) == "#fff8ea"
   pull(tab, "#stage", on_shell(tab, 119), on_shell(tab, 124))
   tab.pointer_up()
@@ -19,7 +20,7 @@ test "a wall is dragged round the coil, and is drawn where it's dropped" {
 }
 
 test "a click in a chamber splits it, and one on the body or the sea doesn't" {
-  tab = open_tab("/")
+  tab = open_plan()
   click_at(tab, "#stage", at(400.0, 380.0))
   click_at(tab, "#stage", at(60.0, 200.0))
   expect tab.is_disabled("Undo")
@@ -29,7 +30,7 @@ test "a click in a chamber splits it, and one on the body or the sea doesn't" {
 }
 
 test "an unsteady click beside a small wall picks it without moving it" {
-  tab = open_tab("/")
+  tab = open_plan()
   pull(tab, "#stage", on_shell(tab, 64), on_shell(tab, 64) + at(1.0, 1.0))
   tab.pointer_up()
   expect tab.is_visible("Wall 9 of 16") and tab.value("Sealed at") == "62"
@@ -38,7 +39,7 @@ test "an unsteady click beside a small wall picks it without moving it" {
 test "each chamber that has room shows its own wall's safe depth"
     with Lettering = FakeLettering {} {
   set_time_limit(120s)
-  tab = open_tab("/")
+  tab = open_plan()
   grade_walls(tab)
   stage = read_frame(tab).stage
   expect stage.size == 5
@@ -51,9 +52,7 @@ test "each chamber that has room shows its own wall's safe depth"
 }
 
 test "on a large screen, a click near a chamber's rim adds a wall" {
-  tab = open_tab("/")
-  tab.set_frame_rate(1)
-  tab.resize(1920, 1200)
+  tab = open_plan(window: (1920, 1200))
   tab.type("Widening", "45")
   coil = Coil { widening: 45, tightness: 100 }
   camera = plan_camera(coil, canvas_size(tab, "#stage"))
@@ -62,7 +61,7 @@ test "on a large screen, a click near a chamber's rim adds a wall" {
 }
 
 test "the note under the shell says when there's no room for another wall" {
-  tab = open_tab("/")
+  tab = open_plan()
   tab.type("How many", "48")
   expect tab.texts(css(".stage .note"))
     == ["Drag a wall to move it. A shell can't have more than 48."]
