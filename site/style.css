@@ -118,7 +118,7 @@ h1, h2, h3, p { margin: 0 }
 .gauges { display: block; margin: 0 0 -0.85rem; overflow-y: auto }
 .gauges div { display: grid; grid-template-columns: auto 1fr; align-items: baseline; gap: 0 0.2rem; padding: clamp(0.2rem, 12.5dvh - 5.7rem, 0.8rem) 0; border-top: 1px solid var(--border) }
 .gauges dd { margin: 0 }
-.figure { text-align: right; font: 1.35rem var(--font-heading); color: var(--tone, inherit) }
+.gauge-reading { text-align: right; font: 1.35rem var(--font-heading); color: var(--tone, inherit) }
 .detail { grid-column: 1 / -1; min-height: 2lh; font-size: 0.82rem; color: var(--muted-foreground) }
 
 /* The report */

@@ -67,12 +67,16 @@ pub fn canvas_size(tab: BrowserTab, canvas: Str) -> Vector {
   Vector { x: box.width.round(), y: box.height.round() }
 }
 
-// Where a month and a depth are on the planning chart, worked out without the page's own code.
+// How far across either chart an age in months is, worked out without the page's own code.
+pub fn chart_x(tab: BrowserTab, age: F64) -> F64 {
+  58.0 + (canvas_size(tab, "#chart").x - 78.0) * (age + 30.0) / 174.0
+}
+
+// Where a month and a depth are on the planning chart, likewise.
 pub fn on_chart(tab: BrowserTab, month: Int, depth: Int) -> Vector {
-  size = canvas_size(tab, "#chart")
   Vector {
-    x: 58.0 + (size.x - 78.0) * F64(month + 30) / 174.0,
-    y: 10.0 + (size.y - 36.0) * F64(depth) / 1250.0,
+    x: chart_x(tab, F64(month)),
+    y: 10.0 + (canvas_size(tab, "#chart").y - 36.0) * F64(depth) / 1250.0,
   }
 }
 
@@ -100,6 +104,29 @@ pub fn click_at(tab: BrowserTab, canvas: Str, place: Vector) {
   tab.pointer_up()
 }
 
+pub type Hand = mouse | finger
+
+// Presses at a place on a target, and stays down.
+pub fn Hand.hold(self, tab: BrowserTab, target: Str, place: Vector) {
+  if self == :finger { return tab.finger_down(target, place.x, place.y) }
+  tab.point_at(target, place.x, place.y)
+  tab.pointer_down()
+}
+
+pub fn Hand.move_to(self, tab: BrowserTab, target: Str, place: Vector) {
+  match self {
+    :mouse => tab.point_at(target, place.x, place.y)
+    :finger => tab.finger_move(target, place.x, place.y)
+  }
+}
+
+pub fn Hand.let_go(self, tab: BrowserTab) {
+  match self {
+    :mouse => tab.pointer_up()
+    :finger => tab.finger_up()
+  }
+}
+
 // Lays out 16 walls, of which no two have the same safe depth. They go from 250 m to 1000 m by 50,
 // and the last six are sealed in months 85, 96, 108, 119, 131 and 142.
 pub fn grade_walls(tab: BrowserTab) {
@@ -107,8 +134,16 @@ pub fn grade_walls(tab: BrowserTab) {
   tab.type("Outermost thickness", "40")
 }
 
-fn level(tab: BrowserTab, slider: Str) -> Int {
+pub fn level(tab: BrowserTab, slider: Str) -> Int {
   tab.value(slider).to_int() else panic("{slider} isn't a slider")
+}
+
+// Where on a slider its thumb is at a value.
+pub fn thumb_at(tab: BrowserTab, slider: Str, value: Int) -> Vector {
+  [low, high] = ["min", "max"].filter_map(name => tab.attribute(slider, name)?.to_int())
+    else panic("{slider} isn't a slider")
+  travel = tab.bounding_box(slider).width - 16.0
+  Vector { x: 8.0 + travel * F64(value - low) / F64(high - low), y: 11.0 }
 }
 
 // Steps through the panel to read every wall, and leaves the last one selected.
@@ -132,7 +167,16 @@ pub fn is_paused_at(tab: BrowserTab, age: Str) -> Bool {
   tab.is_visible("Play") and tab.texts(css(".age")) == [age]
 }
 
-// The months sunk, chambers cracked and months tipped that the cutaway's report gives.
+// What a life's gauges read for lift, depth, tilt and chambers.
+pub fn gauges(tab: BrowserTab) -> List<Text> { tab.texts(css(".gauge-reading")) }
+
+// Goes to an age, and reads them there.
+pub fn gauges_at(tab: BrowserTab, month: Int) -> List<Text> {
+  tab.type("Age", "{month}")
+  gauges(tab)
+}
+
+// Goes to the cutaway, and reads the report's months sunk, chambers cracked and months tipped.
 pub fn figures(tab: BrowserTab) -> List<Int> {
   tab.click("Cutaway")
   ["sank", "cracked", "tipped"].map(trouble => {
@@ -150,6 +194,10 @@ pub fn ask(tab: BrowserTab) -> List<Text> {
 
 // Asks for offers, and takes the one at a position in the list.
 pub fn take_offer(tab: BrowserTab, index: Int) { tab.click("Try it: {ask(tab)[index]}") }
+
+pub fn saved_text(tab: BrowserTab) -> Text {
+  tab.stored(:local, "notebook") else panic("nothing is saved")
+}
 
 pub data FakeLettering {}
 

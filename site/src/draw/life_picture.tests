@@ -1,6 +1,7 @@
 import test_tabs { BrowserTab, css, wait }
 import ../helpers {
-  FakeLettering, Writing, canvas_size, color, open_life, open_plan, read_frame, texts_near,
+  FakeLettering, Writing, canvas_size, color, gauges, gauges_at, open_life, open_plan, read_frame,
+  texts_near,
 }
 import ../rules/examples { worked_example }
 import ../rules/plan { Plan }
@@ -14,8 +15,7 @@ test "the animal is drawn at the tilt on its gauge, with its lift straight over 
   tab = open_plan(sea: sea.title)
   tab.click("Show one that works")
   tab.click("Hatch it")
-  tab.type("Age", "140")
-  expect tab.texts(css(".figure"))[2] == reading
+  expect gauges_at(tab, 140)[2] == reading
 
   // The camera is turned by the gauge's reading here, and not by the two centers.
   life = Life(worked_example(sea), sea)
@@ -132,8 +132,7 @@ test "paused just short of a month, the animal is as at its age, and no change t
   tab.click("Play")
   wait(950ms)
   tab.click("Pause")
-  expect tab.texts(css(".age")) == ["7 yr"]
-    and tab.texts(css(".figure"))[1..3] == ["373 m", "14° up"]
+  expect tab.texts(css(".age")) == ["7 yr"] and gauges(tab)[1..3] == ["373 m", "14° up"]
   paused = pose(tab)
   tab.type("Thickness", "2")
   expect tab.is_visible("Wall 11 of 16") and pose(tab) == paused

@@ -59,7 +59,8 @@ test "nothing is offered if nothing lowers the total" {
   expect offered(worked_example(:reef), :reef) == []
 }
 
-// One try, from the ticket's words. Of two with the same total, the lower rank wins.
+// One try, from README.md's list of the five kinds of change. Of two with the same total, the lower
+// rank wins.
 data Try { kind: Int, rank: (Int, Int), change: Change, plan: Plan }
 
 fn model_tries(plan: Plan, sea: Sea) -> List<Try> {
@@ -110,7 +111,7 @@ fn model_tries(plan: Plan, sea: Sea) -> List<Try> {
   tries
 }
 
-test "any plan's tries are the ticket's, in the order that settles ties" (
+test "any plan's tries are those that README.md lists, in the order that settles ties" (
   sketch: Sketch,
   sea: Sea,
 ) {

@@ -11,7 +11,8 @@ fn numbered(number: Int) -> Plan {
 // One press of a control. A change or a link always gives a plan that hasn't been seen before.
 type Press = change | link | start_over | undo | redo | reload
 
-// The ticket's rules, in a model that never forgets when a plan was replaced.
+// README.md's rules for Undo and kept plans, in a model that never forgets when a plan was
+// replaced.
 data Model {
   // The plans that Undo and Redo go through, and whether each was a small change of the one before.
   steps: List<(Int, Bool)> = [(0, false)],

@@ -1,5 +1,5 @@
 import test_tabs { css }
-import ../helpers { ask, open_cutaway, open_plan, refusal, shown_walls, take_offer }
+import ../helpers { ask, open_cutaway, open_plan, refusal, saved_text, shown_walls, take_offer }
 import ../rules/examples { first_draft }
 
 with test_tabs
@@ -61,8 +61,8 @@ test "an offer is refused if another tab has changed the plan, before the asking
 test "an offer is refused even if this tab hasn't heard of the other's change" {
   set_time_limit(120s)
   tab = open_cutaway(sliders: [("Widening", 29)])
-  saved = tab.stored(:local, "notebook") else panic("nothing is saved")
-  tab.store(:local, "notebook", saved.replace(`"widening":29`, `"widening":41`), is_heard: false)
+  theirs = saved_text(tab).replace(`"widening":29`, `"widening":41`)
+  tab.store(:local, "notebook", theirs, is_heard: false)
   take_offer(tab, 0)
   expect tab.is_visible(refusal)
   tab.click("Plan")

@@ -1,6 +1,7 @@
 import test_tabs { BrowserTab, css, wait }
 import ../helpers {
-  ask, figures, is_paused_at, open_cutaway, open_life, open_plan, refusal, shown_wall, shown_walls,
+  Hand, ask, figures, gauges, gauges_at, is_paused_at, level, open_cutaway, open_life, open_plan,
+  refusal, saved_text, shown_wall, shown_walls, thumb_at,
 }
 import ../rules/examples { first_draft }
 import ../rules/plan { Wall }
@@ -16,21 +17,12 @@ const changers: List<Text> = [
 
 const steppers: List<Text> = ["Previous wall", "Next wall"]
 
-fn gauges(tab: BrowserTab) -> List<Text> { tab.texts(css(".figure")) }
-
-// Presses on a slider's thumb and moves it through some levels, and leaves the button held.
-fn pull_thumb(tab: BrowserTab, label: Str, levels: [Int]) {
-  [low, high, start] = [
-    tab.attribute(label, "min"),
-    tab.attribute(label, "max"),
-    some(tab.value(label)),
-  ].filter_map(text => text?.to_int()) else panic("{label} isn't a slider")
-  step = (tab.bounding_box(label).width - 16.0) / F64(high - low)
-  tab.point_at(label, 8.0 + step * F64(start - low), 11.0)
-  tab.pointer_down()
-  for level in levels {
-    tab.point_at(label, 8.0 + step * F64(level - low), 11.0)
-    expect tab.value(label) == "{level}"
+// Presses on a slider's thumb and moves it through some values, and leaves the button held.
+fn pull_thumb(tab: BrowserTab, slider: Str, values: [Int]) {
+  Hand.mouse.hold(tab, slider, thumb_at(tab, slider, level(tab, slider)))
+  for value in values {
+    Hand.mouse.move_to(tab, slider, thumb_at(tab, slider, value))
+    expect level(tab, slider) == value
   }
 }
 
@@ -46,9 +38,8 @@ test "a wall that's thickened before it's sealed holds, and Play goes on from th
   expect before[1] == "220 m" and before[3] == "6 sealed, 0 cracked"
   tab.click("Play")
   wait(3s)
-  expect tab.value("Age").to_int() is some(37..=42)
-  tab.type("Age", "80")
-  expect gauges(tab)[3] == "10 sealed, 0 cracked"
+  expect 37 <= level(tab, "Age") <= 42
+  expect gauges_at(tab, 80)[3] == "10 sealed, 0 cracked"
   expect figures(tab) == [2, 0, 55]
 }
 
@@ -60,8 +51,7 @@ test "a wall that's dragged sooner is sealed sooner, and the whole drag is one s
   tab.pointer_up()
   expect is_paused_at(tab, "6 yr 2 mo")
   for (month, chambers) in [(82, "10 sealed, 1 cracked"), (83, "11 sealed, 1 cracked")] {
-    tab.type("Age", "{month}")
-    expect gauges(tab)[3] == chambers
+    expect gauges_at(tab, month)[3] == chambers
   }
 
   expect figures(tab) == [3, 1, 44]
@@ -224,7 +214,7 @@ test "whichever buttons come first, a change goes to the wall that was chosen or
     == months.map(month => Wall { month, thickness: if month == months[index] { 40 } else { 22 } })
 }
 
-fn set_in_other_tab(slider: Str, level: Int) { open_plan(sliders: [(slider, level)]).close() }
+fn set_in_other_tab(slider: Str, value: Int) { open_plan(sliders: [(slider, value)]).close() }
 
 test "every kind of change is refused after another tab's, and the sliders go back" {
   set_time_limit(120s)
@@ -258,8 +248,7 @@ test "a drag is refused if another tab changes the plan before it's let go, hear
   set_time_limit(120s)
   tab = open_life(36)
   tab.type("Sealed at", "40")
-  saved = tab.stored(:local, "notebook") else panic("nothing is saved")
-  theirs = saved.replace(`"widening":28`, `"widening":41`)
+  theirs = saved_text(tab).replace(`"widening":28`, `"widening":41`)
   pull_thumb(tab, "Thickness", [18, 22])
   tab.store(:local, "notebook", theirs, is_heard: each(true, false))
   tab.pointer_up()

@@ -1,6 +1,6 @@
 import codec
 import test_tabs { BrowserTab, css }
-import ../helpers { on_chart, on_shell, open_plan, pull }
+import ../helpers { level, on_chart, on_shell, open_plan, pull, saved_text }
 import ../rules/vector { polar }
 
 with test_tabs
@@ -39,11 +39,7 @@ test "Undo takes back Show one that works, even after a look at another sea" {
 }
 
 // The Widening and Tightness of the plan that's on the screen.
-fn coil(tab: BrowserTab) -> (Int, Int) {
-  [widening, tightness] = ["Widening", "Tightness"].filter_map(it => tab.value(it).to_int())
-    else panic("they aren't both sliders")
-  (widening, tightness)
-}
+fn coil(tab: BrowserTab) -> (Int, Int) { (level(tab, "Widening"), level(tab, "Tightness")) }
 
 // The same for that plan, and then for each that Undo leads to.
 fn undo_all(tab: BrowserTab) -> List<(Int, Int)> {
@@ -276,10 +272,6 @@ test "a reload brings back a drag that another sea or scene cut short" {
     tab.pointer_up()
     tab.click(back)
   })
-}
-
-fn saved_text(tab: BrowserTab) -> Text {
-  tab.stored(:local, "notebook") else panic("nothing is saved")
 }
 
 test "the saved text stays as it is, since people's browsers hold it" {

@@ -3,8 +3,8 @@ import ../draw/camera { Camera }
 import ../draw/cutaway { Framing, cutaway_camera }
 import ../draw/paint { Lettering, at }
 import ../helpers {
-  FakeLettering, Writing, canvas_size, color, grade_walls, open_crumbling_shell, open_cutaway,
-  open_life, open_plan, read_frame, take_offer, texts_near,
+  FakeLettering, Writing, canvas_size, color, gauges, grade_walls, open_crumbling_shell,
+  open_cutaway, open_life, open_plan, read_frame, take_offer, texts_near,
 }
 import ../rules/coil { Coil }
 import ../rules/vector { Vector }
@@ -52,7 +52,7 @@ test "an age in the report leads back to that moment" {
   expect tab.is_focused("Age")
 
   // The food is at 363 m, and one percent too little lift costs another 10.
-  expect tab.texts(css(".figure"))[..3] == ["94% of its weight", "373 m", "14° up"]
+  expect gauges(tab)[..3] == ["94% of its weight", "373 m", "14° up"]
   expect tab.has_text(css(".sank .detail"), "Gas lifts 8.33 g of 8.83 g")
 }
 
@@ -306,26 +306,26 @@ test "a callout's line is drawn round the depth that it would have crossed"
   expect depths.size == 5 and not bluish.is_empty() and bluish.all(down => down.abs() > 6)
 }
 
-type Hand = pointer | finger | keyboard
+type Press = click | tap | enter_key
 
-fn activate(tab: BrowserTab, button: Str, hand: Hand) {
-  match hand {
-    :pointer => tab.click(button)
-    :finger => tab.tap(button)
-    :keyboard => tab.press_in(button, "enter")
+fn activate(tab: BrowserTab, button: Str, press: Press) {
+  match press {
+    :click => tab.click(button)
+    :tap => tab.tap(button)
+    :enter_key => tab.press_in(button, "enter")
   }
 }
 
 test "the middle can be magnified and put back, by pointer, touch or keyboard" {
   set_time_limit(120s)
   tab = open_cutaway()
-  hand = each(Hand.pointer, Hand.finger, Hand.keyboard)
-  if hand == :finger { tab.resize(360, 740) }
-  activate(tab, "Magnify", hand)
+  press = each(Press.all)
+  if press == :tap { tab.resize(360, 740) }
+  activate(tab, "Magnify", press)
   close = Framing(Coil { widening: 28, tightness: 100 }, canvas_size(tab, "#stage"), true).camera
   sank = close.spot(1.5 + 14.9 / 72.0, 0.74)
   expect color(tab, "#stage", sank) == "#a58bff"
-  activate(tab, "Zoom out", hand)
+  activate(tab, "Zoom out", press)
   expect color(tab, "#stage", sank) != "#a58bff" and color_at_age(tab, 120, 0.88) == "#ffc53d"
 }
 

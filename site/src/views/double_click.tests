@@ -1,5 +1,7 @@
 import test_tabs { BrowserTab, css, wait }
-import ../helpers { ask, figures, is_paused_at, open_cutaway, open_plan, shown_wall }
+import ../helpers {
+  Hand, ask, figures, is_paused_at, open_cutaway, open_plan, saved_text, shown_wall,
+}
 import ../rules/vector { Vector }
 
 with test_tabs
@@ -34,28 +36,24 @@ test "a double click on an age thins no wall" {
   expect shown_wall(tab) == "Wall 23 of 30, 8 yr 4 mo, safe to 475 m"
 }
 
-type Hand = mouse | finger
-
 // Clicks or taps once or twice, at a share of the way across and down a target. The second press
 // slips a little if it's a finger's.
 fn press(tab: BrowserTab, hand: Hand, target: Str, share: Vector, is_double: Bool) {
   box = tab.bounding_box(target)
-  (x, y) = (box.width * share.x, box.height * share.y)
-  if hand == :mouse {
-    tab.point_at(target, x, y)
-    if is_double { return tab.double_click(target) }
-    tab.pointer_down()
-    tab.pointer_up()
-  } else {
-    tab.finger_down(target, x, y)
-    held = tab.bounding_box(target)
-    tab.finger_up()
-    if is_double {
-      wait(150ms)
-      page = tab.bounding_box(css("body"))
-      tab.finger_down(css("body"), held.x + x + 5.0 - page.x, held.y + y - page.y)
-      tab.finger_up()
-    }
+  place = Vector { x: box.width * share.x, y: box.height * share.y }
+  if hand == :mouse and is_double {
+    hand.move_to(tab, target, place)
+    return tab.double_click(target)
+  }
+
+  hand.hold(tab, target, place)
+  held = tab.bounding_box(target)
+  hand.let_go(tab)
+  if is_double {
+    wait(150ms)
+    page = tab.bounding_box(css("body"))
+    hand.hold(tab, css("body"), place + Vector { x: held.x + 5.0 - page.x, y: held.y - page.y })
+    hand.let_go(tab)
   }
 }
 
@@ -110,8 +108,7 @@ test "a double click or tap on a notice's button does nothing to what was under 
     tab.type("Widening", "29")
     tab.click("Hatch it")
     tab.type("Age", "36")
-    saved = tab.stored(:local, "notebook") else panic("nothing is saved")
-    tab.store(:local, "notebook", saved.replace(`"widening":29`, `"widening":41`))
+    tab.store(:local, "notebook", saved_text(tab).replace(`"widening":29`, `"widening":41`))
     tab.type("Thickness", "22")
     tab.scroll_by(css("#stage"), 0.0, -2000.0)
   })

@@ -1,8 +1,8 @@
 import test_tabs { BrowserTab, css }
 import ../draw/paint { Lettering }
 import ../helpers {
-  FakeLettering, canvas_size, color, on_chart, open_crumbling_shell, open_cutaway, open_life, point,
-  pull, read_frame,
+  FakeLettering, canvas_size, chart_x, color, on_chart, open_crumbling_shell, open_cutaway,
+  open_life, point, pull, read_frame,
 }
 import ../rules/coil { Coil }
 import ../rules/life { Life }
@@ -13,7 +13,7 @@ with test_tabs
 // The color in a month, at a share of the way down the chart.
 fn color_in(tab: BrowserTab, month: Int, share: F64, below: F64 = 0.0) -> Text {
   y = (canvas_size(tab, "#chart").y - 26.0) * share + below
-  color(tab, "#chart", Vector { x: on_chart(tab, month, 0).x, y })
+  color(tab, "#chart", Vector { x: chart_x(tab, F64(month)), y })
 }
 
 test "each trouble is a dot at its age and its value, once that age is reached" {
@@ -99,10 +99,6 @@ test "a tilt that passes 180° isn't drawn through upright, in this life or the 
   // nothing should be drawn at 90°, apart from the line that first takes it there.
   y = (canvas_size(tab, "#chart").y - 26.0) * (0.69 + 0.31 * 0.25)
   ages = [47.5, 83.25, 84.75, 96.25, 97.75]
-  marked = ages.filter(age => tab.color_at(css("#chart"), x_at(tab, age), y).a > 0)
+  marked = ages.filter(age => tab.color_at(css("#chart"), chart_x(tab, age), y).a > 0)
   expect marked == [47.5]
-}
-
-fn x_at(tab: BrowserTab, age: F64) -> F64 {
-  58.0 + (canvas_size(tab, "#chart").x - 78.0) * (age + 30.0) / 174.0
 }

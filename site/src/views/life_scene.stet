@@ -140,7 +140,7 @@ view Gauges(now: Snapshot) {
 view Gauge(name: Str, reading: Str, children: view(), ...div) {
   <div ...>
     <dt>{name}</dt>
-    <dd class="figure">{reading}</dd>
+    <dd class="gauge-reading">{reading}</dd>
     <dd class="detail">children()</dd>
   </div>
 }

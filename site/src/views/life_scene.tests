@@ -1,11 +1,7 @@
 import test_tabs { BrowserTab, css, wait }
-import ../helpers { click_at, on_chart, open_life, open_plan }
+import ../helpers { click_at, gauges, gauges_at, level, on_chart, open_life, open_plan }
 
 with test_tabs
-
-fn age(tab: BrowserTab) -> Int {
-  tab.value("Age").to_int() else panic("the age isn't a number")
-}
 
 test "the animal grows at the chosen speed, and waits while it's paused" {
   tab = open_plan()
@@ -15,33 +11,33 @@ test "the animal grows at the chosen speed, and waits while it's paused" {
   expect tab.texts(css(".pill")) == ["Safe until it hatches"]
   wait(3s)
   tab.click("Pause")
-  paused_at = age(tab)
+  paused_at = level(tab, "Age")
   expect 2 <= paused_at <= 7
   wait(2s)
-  expect age(tab) == paused_at
+  expect level(tab, "Age") == paused_at
   tab.click("Fast")
   tab.click("Play")
   wait(2s)
-  expect 40 <= age(tab) - paused_at <= 49
+  expect 40 <= level(tab, "Age") - paused_at <= 49
 }
 
 test "a chamber is added in the month of its wall" {
   tab = open_life(26)
-  expect tab.texts(css(".figure"))[3] == "5 sealed, 0 cracked"
-  tab.type("Age", "27")
-  expect tab.texts(css(".figure"))[3] == "6 sealed, 0 cracked"
+  expect gauges(tab)[3] == "5 sealed, 0 cracked"
+  expect gauges_at(tab, 27)[3] == "6 sealed, 0 cracked"
 }
 
 test "the thin wall holds above the depth that's shown for it, and cracks below it" {
   // The food goes from 330 m in month 72 to 430 m in month 108.
   tab = open_life(79)
-  expect tab.texts(css(".figure"))[1] == "349 m"
+  expect gauges(tab)[1] == "349 m"
   expect tab.is_visible("Its weakest sound wall is safe to 350 m.")
   expect tab.texts(css(".pill")) == ["Afloat and feeding"]
   tab.type("Age", "80")
-  expect tab.texts(css(".cracked .figure")) == ["352 m"] and tab.texts(css(".pill")) == ["Crack!"]
+  expect tab.texts(css(".cracked .gauge-reading")) == ["352 m"]
+    and tab.texts(css(".pill")) == ["Crack!"]
   expect tab.is_visible("Its weakest sound wall is safe to 550 m.")
-  expect tab.texts(css(".figure"))[3] == "10 sealed, 1 cracked"
+  expect gauges(tab)[3] == "10 sealed, 1 cracked"
 }
 
 test "Undo's keys leave the plan alone while it's being lived" {
@@ -59,12 +55,6 @@ test "a double click on Hatch it doesn't skip the life" {
   expect tab.texts(css(".age")) == ["in the egg"]
 }
 
-// The gauges for lift, depth, tilt and chambers.
-fn figures_at(tab: BrowserTab, month: Int) -> List<Text> {
-  tab.type("Age", "{month}")
-  tab.texts(css(".figure"))
-}
-
 test "a sunken shell gets no lift from a wall that never held" {
   tab = open_plan()
   tab.click("Show one that works")
@@ -72,10 +62,10 @@ test "a sunken shell gets no lift from a wall that never held" {
   tab.type("Outermost thickness", "10")
   tab.click("Hatch it")
   for (month, depth) in [(70, 473), (71, 476), (72, 480)] {
-    expect figures_at(tab, month)[..2] == ["0% of its weight", "{depth} m"]
+    expect gauges_at(tab, month)[..2] == ["0% of its weight", "{depth} m"]
   }
 
-  expect figures_at(tab, 71)[2..] == ["145° up", "18 sealed, 18 cracked"]
+  expect gauges_at(tab, 71)[2..] == ["145° up", "18 sealed, 18 cracked"]
 }
 
 // Hatches the first draft with another thickness for wall 4, which is sealed in month 4. The food
@@ -90,7 +80,7 @@ fn hatch_with_fourth_wall(thickness: Int) -> BrowserTab {
 
 test "a wall that cracks as it's sealed sinks the animal in that same month" {
   tab = hatch_with_fourth_wall(5)
-  expect figures_at(tab, 4)[..2] == ["86% of its weight", "221 m"]
+  expect gauges_at(tab, 4)[..2] == ["86% of its weight", "221 m"]
   expect tab.texts(css(".pill")) == ["Sinking", "Crack!"]
   tab.click("Cutaway")
   tab.click("Every chamber")
@@ -99,8 +89,8 @@ test "a wall that cracks as it's sealed sinks the animal in that same month" {
 
 test "a new wall holds if its own chamber's gas keeps it shallow enough" {
   tab = hatch_with_fourth_wall(6)
-  expect figures_at(tab, 4)[..2] == ["100% of its weight", "131 m"]
-  expect tab.texts(css(".figure"))[3] == "4 sealed, 0 cracked"
+  expect gauges_at(tab, 4)[..2] == ["100% of its weight", "131 m"]
+  expect gauges(tab)[3] == "4 sealed, 0 cracked"
 }
 
 test "on a laptop, the age, Play and the wall's controls are all in sight at once" {
@@ -137,7 +127,7 @@ test "the gauges weigh a hatchling in milligrams, and say when no chamber is sou
   tab.type("Innermost thickness", "2")
   tab.type("Outermost thickness", "2")
   tab.click("Hatch it")
-  [_, depth, _, chambers] = figures_at(tab, 12) else panic("there aren't four gauges")
+  [_, depth, _, chambers] = gauges_at(tab, 12) else panic("there aren't four gauges")
   expect depth == "303 m" and chambers == "4 sealed, 4 cracked"
   expect tab.is_visible("It has no sound chambers.")
 }

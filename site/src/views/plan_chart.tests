@@ -2,7 +2,7 @@ import test_tabs { BrowserTab, css }
 import ../draw/paint { Lettering, at }
 import ../helpers {
   FakeLettering, canvas_size, click_at, color, figures, on_chart, on_shell, open_plan, point, pull,
-  read_frame, shown_wall, texts_near,
+  read_frame, saved_text, shown_wall, texts_near,
 }
 
 with test_tabs
@@ -64,8 +64,7 @@ test "Escape or Undo in the middle of a drag takes it back, and ends it" {
 test "another tab's change in the middle of a drag ends it, and isn't saved over" {
   tab = open_plan()
   tab.type("Widening", "29")
-  saved = tab.stored(:local, "notebook") else panic("nothing is saved")
-  theirs = saved.replace(`"widening":29`, `"widening":41`)
+  theirs = saved_text(tab).replace(`"widening":29`, `"widening":41`)
   pull(tab, "#chart", on_chart(tab, 39, 350), on_chart(tab, 44, 700))
   tab.store(:local, "notebook", theirs)
   point(tab, "#chart", on_chart(tab, 46, 800))

@@ -1,11 +1,11 @@
 import test_tabs { BrowserTab, css }
-import ../helpers { open_plan, shown_walls }
+import ../helpers { Hand, level, open_plan, shown_walls, thumb_at }
 
 with test_tabs
 
 fn readings(tab: BrowserTab) -> List<Text> { tab.texts(css(".reading")) }
 
-fn slide(tab: BrowserTab, label: Str, level: Int) { tab.type(label, "{level}") }
+fn slide(tab: BrowserTab, label: Str, value: Int) { tab.type(label, "{value}") }
 
 test "the sliders read back the plan" {
   tab = open_plan()
@@ -99,32 +99,21 @@ test "walls that a slider respaced on its way out and back can be put back by Un
 }
 
 // Drags a slider's thumb along by each of some distances in turn, and lets go above the slider.
-fn drag_thumb(tab: BrowserTab, label: Str, distances: [F64], is_touch: Bool) {
-  [low, high, level] = [
-    tab.attribute(label, "min"),
-    tab.attribute(label, "max"),
-    some(tab.value(label)),
-  ].filter_map(text => text?.to_float()) else panic("{label} isn't a slider")
-  var x = 8.0 + (tab.bounding_box(label).width - 16.0) * (level - low) / (high - low)
-  if is_touch {
-    tab.finger_down(label, x, 11.0)
-  } else {
-    tab.point_at(label, x, 11.0)
-    tab.pointer_down()
+fn drag_thumb(tab: BrowserTab, slider: Str, distances: [F64], hand: Hand) {
+  var place = thumb_at(tab, slider, level(tab, slider))
+  hand.hold(tab, slider, place)
+  for distance in distances {
+    place.x += distance
+    hand.move_to(tab, slider, place)
+    place.y = -30.0
   }
 
-  for index, distance in distances {
-    x += distance
-    y = if index == 0 { 11.0 } else { -30.0 }
-    if is_touch { tab.finger_move(label, x, y) } else { tab.point_at(label, x, y) }
-  }
-
-  if is_touch { tab.finger_up() } else { tab.pointer_up() }
+  hand.let_go(tab)
 }
 
 test "once any slider is let go, whatever it changed is saved, as one step for Undo" {
   set_time_limit(120s)
-  (is_touch, way_back) = (each(false, true), each(0.0, 60.0))
+  (hand, way_back) = (each(Hand.all), each(0.0, 60.0))
   tab = open_plan()
   tab.press_in("Thickness", "end")
   labels = [
@@ -139,7 +128,7 @@ test "once any slider is let go, whatever it changed is saved, as one step for U
   expect tab.count(css("input")) == labels.size
   for label in labels {
     (shown, saved) = (readings(tab), tab.stored(:local, "notebook"))
-    drag_thumb(tab, label, [-60.0, way_back], is_touch)
+    drag_thumb(tab, label, [-60.0, way_back], hand)
     has_changed = readings(tab) != shown
     expect has_changed or way_back > 0.0
     expect (label, tab.stored(:local, "notebook") != saved) == (label, has_changed)
