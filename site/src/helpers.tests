@@ -1,3 +1,4 @@
+import codec
 import test_tabs { BrowserTab, css, open_blank_tab, wait }
 import ./draw/camera { plan_camera }
 import ./draw/paint { Lettering, Pen }
@@ -194,6 +195,22 @@ pub fn ask(tab: BrowserTab) -> List<Text> {
 
 // Asks for offers, and takes the one at a position in the list.
 pub fn take_offer(tab: BrowserTab, index: Int) { tab.click("Try it: {ask(tab)[index]}") }
+
+// A friend's shell, as it's written in a link or the saved text.
+pub fn plan_text(widening: Int) -> Text {
+  coil = "\{\"widening\":{widening},\"tightness\":5}"
+  walls = `[{"month":1,"thickness":5},{"month":2,"thickness":5}]`
+  `{"coil":` + coil + `,"walls":` + walls + `}`
+}
+
+// The address that gives a sea a plan, which is in JSON.
+pub fn link_to(sea: Str, plan: Str) -> Text {
+  parcel = `{"sea":"` + sea + `","plan":` + plan + `}`
+  "/?shell={codec.base64_url(parcel)}"
+}
+
+// A link to a friend's shell for the reef.
+pub fn link(widening: Int) -> Text { link_to("reef", plan_text(widening)) }
 
 pub fn saved_text(tab: BrowserTab) -> Text {
   tab.stored(:local, "notebook") else panic("nothing is saved")
