@@ -1,11 +1,9 @@
-// A chart with age running across it, and the depth chart on which walls are planned.
+// What Plan's chart and the life's have in common: strips with age running across them.
 import browser
 import ../rules/age { first_month, last_month }
-import ../rules/plan { Plan, meters_per_thickness, thickest }
-import ../rules/report { Finding, Trouble }
 import ../rules/sea { Sea }
 import ../rules/vector { Vector }
-import ./paint { Pen, at, food_color, highlight, ivory, mist, mix }
+import ./paint { Pen, at, food_color, mist, mix }
 
 const left_margin = 58.0
 const right_margin = 20.0
@@ -60,51 +58,4 @@ pub fn draw_sea(pen: Pen, lane: Lane, sea: Sea) {
     "#1d2730",
   )
   paint.dashes(pen, lane.trace(0, last_month, month => sea.food_depth(month)), food_color, 2.0)
-}
-
-pub fn plan_lane(size: Vector) -> Lane {
-  Lane {
-    width: size.x,
-    top: 10.0,
-    bottom: size.y - 26.0,
-    first: 0,
-    last: thickest * meters_per_thickness,
-  }
-}
-
-// Each wall hangs from the age at which it's sealed, down to its safe depth.
-pub fn draw_plan_chart(pen: Pen, size: Vector, plan: Plan, sea: Sea, selected: Int) {
-  lane = plan_lane(size)
-  draw_sea(pen, lane, sea)
-  draw_ages(pen, lane)
-  paint.label(pen, "sea floor", lane.point(last_month, lane.last) - at(8.0, 24.0), mist, :right)
-  for depth in 0..=lane.last by 250 { draw_gridline(pen, lane, depth, "{depth} m") }
-  for index, wall in plan.walls {
-    end = lane.point(wall.month, wall.safe_depth())
-    color: Str = if wall.safe_depth() < sea.deepest_from(wall.month) {
-      Trouble.cracked.color
-    } else {
-      ivory
-    }
-
-    paint.line(pen, [lane.point(wall.month, 0), end], color, 0.5 + F64(wall.thickness) / 25.0)
-    if index == selected {
-      paint.line(pen, [lane.point(wall.month, 0), end], highlight, 2.5)
-      paint.dot(pen, end, 8.0, highlight)
-    }
-
-    paint.dot(pen, end, if size.x < 640.0 { 3.5 } else { 5.0 }, color)
-  }
-}
-
-// Marks the troubles of the last life along the foot of the planning chart, to plan against.
-pub fn draw_past_troubles(pen: Pen, size: Vector, findings: [Finding]) {
-  lane = plan_lane(size)
-  for row, finding in findings {
-    y = lane.bottom - F64(row) * 6.0
-    for spell in finding.spells {
-      ends = [at(lane.x(F64(spell.from) - 0.2), y), at(lane.x(F64(spell.to) + 0.2), y)]
-      paint.line(pen, ends, finding.trouble.color, 4.5)
-    }
-  }
 }

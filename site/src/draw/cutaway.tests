@@ -1,19 +1,16 @@
 import test_tabs
 import ../helpers { canvas_size, color, open_cutaway }
-import ../rules/age { Month }
+import ../rules/coil { Coil }
 import ../rules/examples { first_draft }
 import ../rules/plan { Plan }
-import ../rules/report { findings }
+import ../rules/report { Spell, findings }
 import ../rules/sea { Sea }
 import ../rules/sketches { Sketch }
-
-test "of many spells, the three longest get callouts" {
-  spells =
-    [(0, 0), (5, 9), (20, 21), (30, 60), (70, 70), (80, 82)].map(((from, to)) => Spell { from, to })
-  camera = cutaway_camera(Coil { widening: 30, tightness: 100 }, at(900.0, 500.0))
-  named = callouts(camera, [Finding { trouble: :sank, spells, summary: "", advice: "" }])
-  expect named.map(callout => Int(callout.spell.from)).sorted() == [5, 30, 80]
-}
+import ../rules/vector { Vector }
+import ./framing { cutaway_camera }
+import ./marks { mark_at }
+import ./paint { curve }
+import ./shell_picture { depth_patch }
 
 test "on any coil and any screen, each trouble shows at each age that had it" with test_tabs {
   set_time_limit(120s)
@@ -42,19 +39,6 @@ test "on any coil and any screen, each trouble shows at each age that had it" wi
         shows = nudges.any(nudge => color(tab, "#stage", place + nudge) == finding.trouble.color)
         expect (finding.trouble, month, shows) == (finding.trouble, month, true)
       }
-    }
-  }
-}
-
-test "a mark stays by the lip of its age, and clear of the others" (coil: Coil, month: Month) {
-  age = F64(month.abs())
-  camera = cutaway_camera(coil, each(at(342.0, 304.0), at(882.0, 487.0)))
-  lip = curve(200, share => camera.spot(1.5 + age / 72.0, share))
-  for trouble in Trouble.all {
-    place = mark_at(camera, trouble, age)
-    expect lip.any(point => (point - place).length() < 7.0)
-    for other in Trouble.all {
-      expect other == trouble or (mark_at(camera, other, age) - place).length() > 4.0
     }
   }
 }
@@ -129,7 +113,7 @@ test "the first drafts stay legible without losing a birthday or a depth" {
     for size in sizes {
       camera = cutaway_camera(life.plan.coil, size)
       chambers = life.at(last_month).shell.chambers
-      roomy = birthdays(camera).size
+      roomy = numbered_years(camera).size
         + chambers.count(it => depth_patch(camera, it.room, 0.42) is not none)
       expect (sea, size, expect_legible(life, size)) == (sea, size, roomy)
     }

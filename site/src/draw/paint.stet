@@ -11,6 +11,11 @@ pub const mist = "#9fbccb"
 pub const highlight = "#5ff2e0"
 pub const food_color = "#9be58a"
 
+// In months. A spell of one month starts where it ends, and a line of no length may not be drawn,
+// so a spell's mark runs on by this much. Any small share would do that leaves a gap between
+// spells.
+pub const mark_overhang = 0.2
+
 const font = "12px 'Helvetica Neue', Arial, sans-serif"
 
 pub fn at(x: F64, y: F64) -> Vector { Vector { x, y } }

@@ -1,7 +1,8 @@
 // The finished shell, and the report on its life.
 import browser
 import widgets/toasts
-import ../draw/cutaway { Framing, draw_cutaway }
+import ../draw/cutaway { draw_cutaway }
+import ../draw/framing { Framing }
 import ../draw/paint { Pen }
 import ../rules/report { Figures, Finding }
 import ../rules/vector { Vector }

@@ -1,6 +1,6 @@
 import test_tabs { BrowserTab, becomes_true, css, wait }
 import ../draw/camera { Camera }
-import ../draw/cutaway { Framing, cutaway_camera }
+import ../draw/framing { Framing, cutaway_camera }
 import ../draw/paint { Lettering, at }
 import ../helpers {
   FakeLettering, Writing, canvas_size, color, gauges, grade_walls, open_crumbling_shell,

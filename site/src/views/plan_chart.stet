@@ -1,7 +1,8 @@
 // The chart on which walls are moved and thickened.
 import browser
-import ../draw/chart { draw_past_troubles, draw_plan_chart, plan_lane, time_at }
+import ../draw/chart { time_at }
 import ../draw/paint { Pen, at }
+import ../draw/plan_chart { draw_past_troubles, draw_plan_chart, plan_lane }
 import ../rules/age { nearest_month }
 import ../rules/plan { meters_per_thickness, thickest, thinnest }
 import ../rules/pointing { Target }
