@@ -21,7 +21,7 @@ body {
 
 h1, h2, h3, p { margin: 0 }
 
-/* These match the colors that the canvas uses, in rules/report.stet. */
+/* These match the colors that the canvas uses, in rules/trouble.stet. */
 .sank { --tone: #a58bff }
 .cracked { --tone: #ff5d6c }
 .tipped { --tone: #ffc53d }

@@ -2,7 +2,8 @@
 import browser
 import ../rules/age { Month, last_month }
 import ../rules/life { Life }
-import ../rules/report { Finding, Spell, Trouble, what_cracked }
+import ../rules/report { Finding, what_cracked }
+import ../rules/trouble { Spell, Trouble }
 import ../rules/vector { Vector }
 import ./camera { Camera }
 import ./clearance { Patch, detour }

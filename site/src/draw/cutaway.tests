@@ -3,9 +3,10 @@ import ../helpers { canvas_size, color, open_cutaway }
 import ../rules/coil { Coil }
 import ../rules/examples { first_draft }
 import ../rules/plan { Plan }
-import ../rules/report { Spell, findings }
+import ../rules/report { findings }
 import ../rules/sea { Sea }
 import ../rules/sketches { Sketch }
+import ../rules/trouble { Spell }
 import ../rules/vector { Vector }
 import ./framing { cutaway_camera }
 import ./marks { mark_at }

@@ -2,8 +2,8 @@
 import browser
 import ../rules/age { Month, first_month, last_month }
 import ../rules/life { Life, Snapshot }
-import ../rules/report { Trouble }
 import ../rules/sea { arm_reach, floor_drop }
+import ../rules/trouble { Trouble }
 import ../rules/vector { Vector }
 import ./chart { Lane, draw_ages, draw_gridline, draw_sea }
 import ./paint { Pen, at, food_color, highlight, ivory }

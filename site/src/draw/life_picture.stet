@@ -4,9 +4,9 @@ import ../rules/age { first_month, last_month, nearest_month }
 import ../rules/balance { Balance, head_lead }
 import ../rules/coil { Coil, mouth_at }
 import ../rules/life { Life, Snapshot }
-import ../rules/report { Trouble }
 import ../rules/sea { arm_reach }
 import ../rules/shell { Chamber }
+import ../rules/trouble { Trouble }
 import ../rules/vector { Vector, polar }
 import ./animal { draw_animal }
 import ./camera { Camera }

@@ -2,7 +2,8 @@
 // rim belongs to one age, and that's where the troubles of that age are marked.
 import browser
 import ../rules/coil { mouth_at }
-import ../rules/report { Finding, Spell, Trouble }
+import ../rules/report { Finding }
+import ../rules/trouble { Spell, Trouble }
 import ../rules/vector { Vector }
 import ./camera { Camera }
 import ./paint { Pen, curve, ink, mark_overhang, mix }

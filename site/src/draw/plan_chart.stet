@@ -2,8 +2,9 @@
 import browser
 import ../rules/age { last_month }
 import ../rules/plan { Plan, meters_per_thickness, thickest }
-import ../rules/report { Finding, Trouble }
+import ../rules/report { Finding }
 import ../rules/sea { Sea }
+import ../rules/trouble { Trouble }
 import ../rules/vector { Vector }
 import ./chart { Lane, draw_ages, draw_gridline, draw_sea }
 import ./paint { Pen, at, highlight, ivory, mark_overhang, mist }

@@ -1,7 +1,7 @@
 // A shell that's been cut in half, to show its chambers.
 import browser
-import ../rules/report { Trouble }
 import ../rules/shell { Chamber, Room }
+import ../rules/trouble { Trouble }
 import ./camera { Camera }
 import ./clearance { Patch }
 import ./paint { Pen, curve, ink, ivory, mix }

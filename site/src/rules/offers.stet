@@ -3,8 +3,8 @@ import ./age { Month }
 import ./coil { Coil, Tightness, Widening }
 import ./life { Life }
 import ./plan { Plan, Wall, WallCount, fewest_walls, meters_per_thickness, most_walls }
-import ./report { Figures }
 import ./sea { Sea }
+import ./trouble { Figures }
 
 const most_offers = 3
 const most_walls_apart = 8

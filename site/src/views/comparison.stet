@@ -1,5 +1,5 @@
 // The part of the report that sets this life beside the last.
-import ../rules/report { Figures }
+import ../rules/trouble { Figures }
 import ./figures { FigureChanges }
 
 pub view Comparison(before: Figures, after: Figures) {

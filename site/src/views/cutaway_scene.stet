@@ -4,7 +4,8 @@ import widgets/toasts
 import ../draw/cutaway { draw_cutaway }
 import ../draw/framing { Framing }
 import ../draw/paint { Pen }
-import ../rules/report { Figures, Finding }
+import ../rules/report { Finding }
+import ../rules/trouble { Figures }
 import ../rules/vector { Vector }
 import ../state/playback
 import ../state/sharing

@@ -1,5 +1,5 @@
 // One life's three figures, beside another's.
-import ../rules/report { Figures }
+import ../rules/trouble { Figures }
 
 // Draws "3 → 8" for each, and says in words which got worse.
 pub view FigureChanges(before: Figures, after: Figures) {

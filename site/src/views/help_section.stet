@@ -1,7 +1,7 @@
 // The part of the report that offers changes which have been tried.
 import ../rules/age { age_text }
 import ../rules/offers { Change, Offer }
-import ../rules/report { Figures }
+import ../rules/trouble { Figures }
 import ../state/help
 import ../state/playback
 import ./figures { FigureChanges }

@@ -5,9 +5,9 @@ import ../draw/life_picture { draw_life }
 import ../draw/paint
 import ../rules/age { age_text, first_month, last_month }
 import ../rules/life { Snapshot, least_lift }
-import ../rules/report { Trouble }
 import ../rules/revision
 import ../rules/sea { arm_reach }
+import ../rules/trouble { Trouble }
 import ../state/paused_wall
 import ../state/playback { Speed }
 import ./controls { WallControls }
