@@ -2,7 +2,7 @@
 // it. One trouble brings on others, so each piece of advice is about the first month that had it.
 import math
 import ./balance { wall_weight }
-import ./coil { Widening }
+import ./coil { Widening, loosest }
 import ./life { Life, Snapshot, least_lift }
 import ./plan { meters_per_thickness }
 import ./shell { sea_water }
@@ -35,7 +35,7 @@ table lighten(can_thin: Bool, can_loosen: Bool) -> Str? {
 // it.
 fn would_loosening_help(now: Snapshot, life: Life) -> Bool {
   var looser = copy life.plan
-  looser.coil.tightness = max(looser.coil.tightness - 10, 0)
+  looser.coil.tightness = max(looser.coil.tightness - 10, loosest)
   tried = Life(looser, life.sea).at(now.month).trial.balance
   tried.lift / tried.weight > now.trial.balance.lift / now.trial.balance.weight
 }

@@ -16,11 +16,22 @@ const body_reach = 0.64
 const casing_share = 0.021
 const slices_per_turn = 48.0
 
-// How many times wider each turn is than the one before, in tenths.
-pub type Widening = Int where 20 <= it <= 45
+pub const least_widening = 20
+pub const most_widening = 45
+pub const loosest = 0
+pub const tightest = 100
 
-// At 100 the whorls touch. At 0 the gap between them is as wide as the tube.
-pub type Tightness = Int where 0 <= it <= 100
+// How many times wider each turn is than the one before, in tenths.
+pub type Widening = Int where least_widening <= it <= most_widening
+
+// At its tightest the whorls touch. At its loosest the gap between them is as wide as the tube.
+pub type Tightness = Int where loosest <= it <= tightest
+
+pub fn widening_text(widening: Widening) -> Text { "{widening / 10}.{widening % 10}× each turn" }
+
+pub fn tightness_text(tightness: Tightness) -> Text {
+  if tightness == tightest { "whorls touch" } else { "{tightness}%" }
+}
 
 pub data Coil { widening: Widening, tightness: Tightness }
 pub Coil is Json
@@ -49,7 +60,7 @@ pub fn Coil.radius(self, turns: F64) -> F64 {
 
 pub fn Coil.section(self, turns: F64) -> Section {
   (outer, beneath) = (@radius(turns), @radius(turns - 1.0))
-  gap = F64(100 - @tightness) / 200.0
+  gap = F64(tightest - @tightness) / 200.0
   Section { turns, inner: beneath + gap * (outer - beneath), outer }
 }
 

@@ -1,6 +1,6 @@
 // Changes to a plan that have been lived out, and that lower its life's total.
 import ./age { Month }
-import ./coil { Coil, Tightness, Widening }
+import ./coil { Coil, Tightness, Widening, least_widening, loosest, most_widening, tightest }
 import ./life { Life }
 import ./plan { Plan, Wall, WallCount, fewest_walls, meters_per_thickness, most_walls }
 import ./sea { Sea }
@@ -83,8 +83,8 @@ fn changes_by_kind(plan: Plan) -> List<List<Change>> {
   split_points = List.filled_by(count, index => plan.split_point(index))
   [
     [:thickness(0), :thickness(50), :thickness(150)],
-    nearest_first(plan.coil.widening, 20, 45).map(it => Change.widening(it)),
-    nearest_first(plan.coil.tightness, 0, 100, step: 10).map(it => Change.tightness(it)),
+    nearest_first(plan.coil.widening, least_widening, most_widening).map(it => Change.widening(it)),
+    nearest_first(plan.coil.tightness, loosest, tightest, step: 10).map(it => Change.tightness(it)),
     counts.map(it => Change.how_many(it)),
     split_points.filter_map(point => point.map(month => Change.one_more(month))),
   ]

@@ -1,11 +1,11 @@
 // The part of the report that offers changes which have been tried.
 import ../rules/age { age_text }
+import ../rules/coil { tightness_text, widening_text }
 import ../rules/offers { Change, Offer }
 import ../rules/trouble { Figures }
 import ../state/help
 import ../state/playback
 import ./figures { FigureChanges }
-import ./plan_panel { tightness_text, widening_text }
 
 pub view HelpSection() {
   // The button goes when it's pressed, so the section takes over its focus.

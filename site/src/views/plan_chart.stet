@@ -5,13 +5,11 @@ import ../draw/paint { Pen, at }
 import ../draw/plan_chart { draw_past_troubles, draw_plan_chart, plan_lane }
 import ../rules/age { nearest_month }
 import ../rules/plan { meters_per_thickness, thickest, thinnest }
-import ../rules/pointing { Target }
+import ../rules/pointing { Target, grab_distance, nearest_wall }
 import ../rules/vector { Vector }
 import ../state/grip
 import ../state/playback
 import ../state/workshop
-
-const grab_distance = 9.0
 
 // A finger takes hold of the selected wall within this many pixels of its round end's center.
 const finger_reach = 14.0
@@ -26,8 +24,7 @@ fn draw(pen: Pen, size: Vector, _clock: F64) {
 fn target_under(event: PointerEvent) -> Target? {
   lane = plan_lane(at(event.width, event.height))
   distances = workshop.plan.walls.map(wall => (lane.x(F64(wall.month)) - event.x).abs())
-  least = try distances.min()
-  if least <= grab_distance { return :wall(try distances.find(least)) }
+  if nearest_wall(distances) is some(index) { return :wall(index) }
   month = nearest_month(time_at(event.x, event.width))
   if (lane.x(F64(month)) - event.x).abs() <= grab_distance { :gap(month) } else { none }
 }

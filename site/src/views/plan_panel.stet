@@ -1,5 +1,7 @@
 // The controls for planning a shell.
-import ../rules/coil { Coil, Tightness, Widening }
+import ../rules/coil {
+  Coil, least_widening, loosest, most_widening, tightest, tightness_text, widening_text,
+}
 import ../rules/plan { fewest_walls, most_walls, thickest, thinnest }
 import ../rules/revision { before_life }
 import ../rules/sea { Sea }
@@ -26,12 +28,6 @@ view SeaChoice() {
   </section>
 }
 
-pub fn widening_text(widening: Widening) -> Text { "{widening / 10}.{widening % 10}× each turn" }
-
-pub fn tightness_text(tightness: Tightness) -> Text {
-  if tightness == 100 { "whorls touch" } else { "{tightness}%" }
-}
-
 view CoilControls() {
   live coil = workshop.plan.coil
 
@@ -40,16 +36,16 @@ view CoilControls() {
     <PlanSlider
       label="Widening"
       reading={widening_text(@coil.widening)}
-      low={20}
-      high={45}
+      low={least_widening}
+      high={most_widening}
       level={@coil.widening}
       on.slide={workshop.set_coil(Coil { ..@coil, widening: value })}
     />
     <PlanSlider
       label="Tightness"
       reading={tightness_text(@coil.tightness)}
-      low={0}
-      high={100}
+      low={loosest}
+      high={tightest}
       level={@coil.tightness}
       on.slide={workshop.set_coil(Coil { ..@coil, tightness: value })}
     />

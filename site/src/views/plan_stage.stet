@@ -10,15 +10,13 @@ import ../rules/age { Month, first_month, last_month }
 import ../rules/coil { adult_turns }
 import ../rules/examples { first_draft, worked_example }
 import ../rules/plan { Plan, most_walls }
-import ../rules/pointing { Target }
+import ../rules/pointing { Target, grab_distance, nearest_wall }
 import ../rules/shell { planned_chambers }
 import ../rules/vector { Vector }
 import ../state/grip
 import ../state/saved_plans
 import ../state/workshop
 import ./controls { Tool }
-
-const grab_distance = 9.0
 
 var hovered: Target? = none
 live planned = planned_chambers(workshop.plan)
@@ -55,8 +53,7 @@ fn rim_at(camera: Camera, month: Int) -> Vector {
 fn target_under(plan: Plan, event: PointerEvent) -> Target? {
   camera = plan_camera(plan.coil, at(event.width, event.height))
   distances = plan.walls.map(wall => distance_to_wall(camera, wall.month, event))
-  least = try distances.min()
-  if least <= grab_distance { return :wall(try distances.find(least)) }
+  if nearest_wall(distances) is some(index) { return :wall(index) }
   month = month_under(camera, first_month, last_month, event)
 
   // In a large picture, one month's wall is a long way from the next's.
