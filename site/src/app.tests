@@ -1,7 +1,25 @@
 import test_tabs { BrowserTab, css, wait }
-import ./helpers { open_cutaway, open_plan }
+import ./helpers { ask, open_cutaway, open_plan }
 
 with test_tabs
+
+test "README.md's example goes from the reef's first draft to a life with no trouble" {
+  set_time_limit(120s)
+  tab = open_plan()
+  for button in ["Hatch it", "Skip to the cutaway"] { tab.click(button) }
+  expect tab.texts(css(".finding h3"))
+    == ["Sank for 3 months", "Cracked 1 chamber", "Tipped from its food for 48 months"]
+  offers = ask(tab)
+  expect offers.size == 3 and offers[0] == "Widening: 3.0× each turn"
+  expect tab.texts(css(".offer dd"))[3] == "52 → 4"
+  tab.click("Try it: {offers[0]}")
+  expect tab.texts(css(".finding h3")) == ["Sank for 3 months", "Cracked 1 chamber"]
+  expect ask(tab)[0] == "How many: 19 walls" and tab.texts(css(".offer dd"))[3] == "4 → 0"
+  tab.click("Try it: How many: 19 walls")
+  expect tab.is_visible("Upright at every age")
+  tab.click("Change the plan")
+  expect tab.is_visible("Show one that works")
+}
 
 test "a shell is drawn in the middle of the canvas" {
   tab = open_plan()
